@@ -1,0 +1,16 @@
+// Writes walls as text, so that a test can be read at a glance.
+import ./wall { Wall, width }
+
+// Gives each find as its layer's number, a stone as # and the mole as m, with a space between rows.
+pub fn sketch(wall: Wall) -> Text {
+  rows = wall.squares.chunks(width).map(
+    row => row
+      .map(square => match square {
+        :stone => "#"
+        :mole => "m"
+        :find(layer) => "{Int(layer)}"
+      })
+      .join("")
+  )
+  rows.join(" ")
+}

@@ -1,0 +1,78 @@
+// The wall of a trench: a grid of squares, with one row for each layer of earth.
+
+pub const width = 7
+
+// From the surface down. A wall that isn't as deep as this has just the upper layers.
+pub table Layer | title: Str | find: Str {
+  modern        | "Modern"   | "bottle cap"
+  tudor         | "Tudor"    | "horseshoe"
+  viking        | "Viking"   | "sword"
+  roman         | "Roman"    | "coin"
+  ice_age       | "Ice Age"  | "flint"
+  fossil        | "Fossil"   | "ammonite"
+}
+
+pub type Column = Int where 0 <= it < width
+pub type Depth = Int where 1 <= it <= Layer.all.size
+
+// A find is known by the layer that it came from. The mole's square holds no find.
+pub type Square = stone | mole | find(Layer)
+
+// Row 0 is just below the grass. A place may be outside the wall.
+pub data Place { column: i8, row: i8 }
+
+fn Place.index(self) -> Int { Int(@row) * width + Int(@column) }
+
+// The squares are listed a row at a time, from the top left.
+pub type Wall {
+  pub readonly depth: Depth,
+  pub readonly squares: List<Square>,
+  pub readonly mole: Place,
+}
+  claim @squares.size == @depth * width
+  claim 0 <= @mole.column < width and 0 <= @mole.row < @depth
+  // There's exactly one mole.
+  claim every i in 0..@squares.size { (@squares[i] is :mole) == (i == @mole.index()) }
+
+// Returns the wall as it was before the mole moved, with the mole just below the grass. A stone
+// that's outside the wall or in the mole's square is left out.
+pub fn Wall.undisturbed(depth: Depth, stones: [Place], entrance: Column) -> Wall {
+  claim result.is_in_order()
+  claim result.depth == depth and result.mole == Place { column: i8(entrance), row: 0 }
+
+  squares = List.filled_by(depth * width, i => {
+    if i == entrance {
+      Square.mole
+    } else if stones.has(Place { column: i8(i % width), row: i8(i / width) }) {
+      Square.stone
+    } else {
+      Square.find(Layer.all[i / width])
+    }
+  })
+
+  Wall { depth, squares, mole: Place { column: i8(entrance), row: 0 } }
+}
+
+// Returns none outside the wall.
+pub fn Wall.at(self, place: Place) -> Square? {
+  if 0 <= place.column < width and 0 <= place.row < @depth { @squares[place.index()] } else { none }
+}
+
+// Returns how many rows lower a square's find belongs, which is negative if it belongs higher up.
+// A square with no find gives 0.
+pub fn Square.rows_from_home(self, row: Int) -> Int {
+  if self is :find(layer) { Int(layer) - row } else { 0 }
+}
+
+// True if every find is in its own layer.
+pub fn Wall.is_in_order(self) -> Bool {
+  claim result == every i in 0..@squares.size {
+    if @squares[i] is :find(layer) { Int(layer) * width <= i < (Int(layer) + 1) * width }
+  }
+
+  for i, square in @squares {
+    if square.rows_from_home(i / width) != 0 { return false }
+  }
+
+  true
+}

@@ -1,0 +1,17 @@
+import ./sketch { sketch }
+
+fn small_wall() -> Wall { Wall.undisturbed(3, [Place { column: 2, row: 1 }], 1) }
+
+test "an undisturbed wall has every find in its own layer" {
+  expect sketch(small_wall()) == "0m00000 11#1111 2222222"
+  expect small_wall().is_in_order()
+}
+
+test "a stone can't take the mole's square" {
+  expect sketch(Wall.undisturbed(1, [Place { column: 0, row: 0 }], 0)) == "m000000"
+}
+
+test "there are no squares outside the wall" {
+  (column, row) = each((-1, 1), (7, 1), (0, -1), (0, 3))
+  expect small_wall().at(Place { column: i8(column), row: i8(row) }) is none
+}
