@@ -1,5 +1,5 @@
 // Writes walls as text, so that a test can be read at a glance.
-import ./wall { Wall, width }
+import ./wall { Direction, Wall, width }
 
 // Gives each find as its layer's number, a stone as # and the mole as m, with a space between rows.
 pub fn sketch(wall: Wall) -> Text {
@@ -13,4 +13,11 @@ pub fn sketch(wall: Wall) -> Text {
       .join("")
   )
   rows.join(" ")
+}
+
+// Reads a route such as "ddlu", by each direction's first letter.
+pub fn steps(letters: Str) -> List<Direction> {
+  letters.bytes.map(letter => {
+    Direction.all.first_where(each => each.name[0] == letter) else panic("it isn't a direction")
+  })
 }

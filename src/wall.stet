@@ -21,6 +21,24 @@ pub type Square = stone | mole | find(Layer)
 // Row 0 is just below the grass. A place may be outside the wall.
 pub data Place { column: i8, row: i8 }
 
+pub table Direction | across: i8 | downward: i8 {
+  up                | 0          | -1
+  down              | 0          | 1
+  left              | -1         | 0
+  right             | 1          | 0
+}
+
+pub table opposite(direction: Direction) -> Direction {
+  :up    => :down
+  :down  => :up
+  :left  => :right
+  :right => :left
+}
+
+pub fn Place.next(self, direction: Direction) -> Place {
+  Place { column: @column + direction.across, row: @row + direction.downward }
+}
+
 fn Place.index(self) -> Int { Int(@row) * width + Int(@column) }
 
 // The squares are listed a row at a time, from the top left.
@@ -75,4 +93,29 @@ pub fn Wall.is_in_order(self) -> Bool {
   }
 
   true
+}
+
+// Moves the mole one square, and kicks the find that was there into the square that it has left.
+// Returns none if a stone or the edge of the wall is in the way.
+pub fn Wall.step(self, direction: Direction) -> Wall? {
+  claim (result is not none) == (@at(@mole.next(direction)) is some(:find(_)))
+  claim if result is some(after) {
+    after.depth == @depth
+      and after.mole == @mole.next(direction)
+      and (after.mole.column - @mole.column).abs() + (after.mole.row - @mole.row).abs() == 1
+      and after.at(@mole) == @at(after.mole)
+  }
+
+  claim if result is some(after) {
+    every place: Place {
+      if place != @mole and place != after.mole { after.at(place) == @at(place) }
+    }
+  }
+
+  entered = @mole.next(direction)
+  if @at(entered) is not some(:find(_)) { return none }
+
+  var squares = copy @squares
+  squares.swap(@mole.index(), entered.index())
+  Wall { depth: @depth, squares, mole: entered }
 }
