@@ -57,7 +57,7 @@ pub proof fn retracing_undoes_a_journey(wall: Wall, journey: [Direction]) {
   routes_join(after, [opposite(last)], retrace(earlier))
 }
 
-proof fn routes_join(wall: Wall, first: [Direction], second: [Direction]) {
+pub proof fn routes_join(wall: Wall, first: [Direction], second: [Direction]) {
   claim followed(wall, first + second)
     == if followed(wall, first) is some(between) { followed(between, second) } else { none }
 

@@ -1,0 +1,94 @@
+// The player's tunnel through a trench, and what undoing it does.
+import ./route { follow, followed, has_same_contents }
+import ./trench { Trench }
+import ./wall { Direction, Wall, opposite }
+
+// The tunnel starts at the sleeping mole, and leads back the way that it's thought to have come.
+pub type Attempt { pub readonly trench: Trench, pub readonly tunnel: List<Direction> }
+  claim @tunnel.size <= @trench.limit()
+  claim followed(@trench.muddled, @tunnel) is not none
+
+pub type Outcome = laid | lifted | hit_stone | hit_edge | out_of_pieces
+
+pub fn Attempt.new(trench: Trench) -> Attempt {
+  claim result.trench == trench and result.tunnel.is_empty()
+
+  Attempt { trench, tunnel: [] }
+}
+
+// Returns the wall with the whole tunnel undone.
+pub fn Attempt.undone(self) -> Wall {
+  claim never panics
+  claim followed(@trench.muddled, @tunnel) == result
+  claim has_same_contents(result, @trench.muddled)
+
+  follow(@trench.muddled, @tunnel) else panic("a tunnel is never blocked")
+}
+
+// This looks only at the finds, and never at the way that the mole really went.
+pub fn Attempt.is_accepted(self) -> Bool {
+  claim result == restores_layers(@trench, @tunnel)
+
+  @undone().is_in_order()
+}
+
+pub spec fn restores_layers(trench: Trench, tunnel: [Direction]) -> Bool {
+  tunnel.size <= trench.journey.size
+    and followed(trench.muddled, tunnel) is some(undone)
+    and undone.is_in_order()
+}
+
+// Takes the end of the tunnel one square further. Going straight back would cancel the last piece,
+// so that lifts it, and doesn't spend another.
+pub fn Attempt.extend(edit self, direction: Direction) -> Outcome {
+  claim @trench == old @trench
+  claim match result {
+    :laid => @tunnel == old @tunnel + [direction]
+    :lifted => old @tunnel == @tunnel + [opposite(direction)]
+    :hit_stone | :hit_edge | :out_of_pieces => @tunnel == old @tunnel
+  }
+
+  // A legal step within the limit is never refused.
+  claim if (old @tunnel).size < @trench.limit()
+      and followed(@trench.muddled, old @tunnel + [direction]) is some(after) {
+    (result is :laid | :lifted) and followed(@trench.muddled, @tunnel) == after
+  }
+
+  if @tunnel.last() == opposite(direction) {
+    @lift()
+    return :lifted
+  }
+
+  wall = @undone()
+  square = wall.at(wall.mole.next(direction)) else return :hit_edge
+  if square is :stone { return :hit_stone }
+  if @tunnel.size == @trench.limit() { return :out_of_pieces }
+  @tunnel.push(direction)
+  :laid
+}
+
+// Takes up the last piece, if there is one.
+pub fn Attempt.lift(edit self) {
+  claim @trench == old @trench and @tunnel == (old @tunnel)[..max((old @tunnel).size - 1, 0)]
+
+  _ = @tunnel.pop()
+}
+
+// Extends a new tunnel by each step in turn. It's here for its claim, which is about a whole game.
+pub fn Attempt.of(trench: Trench, tunnel: [Direction]) -> Attempt {
+  // Any tunnel within the limit that restores the layers can be laid, and is then accepted.
+  claim if restores_layers(trench, tunnel) { result.is_accepted() }
+
+  var attempt = Attempt.new(trench)
+  for done, direction in tunnel {
+    invariant attempt.trench == trench and attempt.tunnel.size <= done
+    invariant if restores_layers(trench, tunnel) {
+      followed(trench.muddled, attempt.tunnel) == followed(trench.muddled, tunnel[..done])
+    }
+
+    proof route.routes_join(trench.muddled, tunnel[..done + 1], tunnel[done + 1..])
+    _ = attempt.extend(direction)
+  }
+
+  attempt
+}
