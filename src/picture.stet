@@ -1,6 +1,6 @@
 // Paints a wall of earth. Nothing is told by color alone.
 import extra/tui { Color, Frame, Style }
-import ./wall { Layer, Place, Square, Wall, width }
+import ./wall { Layer, Place, Square, Wall, places, width }
 
 // A square is a token three cells wide, with a cell of earth on each side and a row above and
 // below.
@@ -33,12 +33,7 @@ fn center(place: Place) -> (Int, Int) {
 pub fn paint(wall: Wall) -> Frame {
   var frame = Frame.new((picture_columns, picture_rows(wall)))
   paint_earth(edit frame, wall)
-  for row in 0..wall.depth {
-    for column in 0..width {
-      place = Place { column: i8(column), row: i8(row) }
-      paint_square(edit frame, place, wall.at(place) else panic("the place is inside the wall"))
-    }
-  }
+  for i, place in places(wall.depth) { paint_square(edit frame, place, wall.squares[i]) }
 
   frame
 }

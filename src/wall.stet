@@ -39,6 +39,11 @@ pub fn Place.next(self, direction: Direction) -> Place {
   Place { column: @column + direction.across, row: @row + direction.downward }
 }
 
+// Lists the places in a wall of this depth.
+pub fn places(depth: Depth) -> List<Place> {
+  List.filled_by(depth * width, i => Place { column: i8(i % width), row: i8(i / width) })
+}
+
 fn Place.index(self) -> Int { Int(@row) * width + Int(@column) }
 
 // The squares are listed a row at a time, from the top left.

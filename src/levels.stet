@@ -1,0 +1,69 @@
+// Makes up trenches, from easy to hard. This only proposes journeys, and `Trench.dig` checks them.
+import random { Rng }
+import ./trench { Trench }
+import ./wall { Depth, Direction, Place, Wall, opposite, places, width }
+
+pub const last_level = 8
+pub type Level = Int where 1 <= it <= last_level
+
+data Plan { depth: Depth, stones: Size, steps: Size, may_cross: Bool }
+
+const plans = [
+  Plan { depth: 3, stones: 2, steps: 4, may_cross: false },
+  Plan { depth: 3, stones: 3, steps: 7, may_cross: false },
+  Plan { depth: 4, stones: 4, steps: 11, may_cross: false },
+  Plan { depth: 4, stones: 4, steps: 10, may_cross: true },
+  Plan { depth: 5, stones: 5, steps: 13, may_cross: true },
+  Plan { depth: 5, stones: 5, steps: 16, may_cross: true },
+  Plan { depth: 6, stones: 6, steps: 20, may_cross: true },
+  Plan { depth: 6, stones: 7, steps: 24, may_cross: true },
+]
+
+// A random journey often leaves few clues, or has a much shorter explanation. The most muddled of
+// this many usually has plenty of clues, and needs nearly all of its pieces.
+const candidate_count = 40
+
+// The same level and seed always give the same trench.
+pub fn make_trench(level: Level, seed: u32) -> Trench {
+  plan = plans[level - 1]
+  var rng = random.stream(seed, level), candidates = List<Trench>()
+  while candidates.size < candidate_count {
+    wall = scatter_stones(plan, edit rng)
+    journey = wander(wall, plan, edit rng) else continue
+    candidates.push(Trench.dig(wall, journey) else continue)
+  }
+
+  candidates.max_by(trench => muddle(trench.muddled)) else panic("there are candidates")
+}
+
+fn scatter_stones(plan: Plan, edit rng: Rng) -> Wall {
+  entrance = rng.below(width)
+  free = places(plan.depth).filter(place => place.row > 0 or place.column != entrance)
+  Wall.undisturbed(plan.depth, rng.sample(free, plan.stones), entrance)
+}
+
+// Returns a random journey that never turns straight back, or none if the mole gets stuck.
+fn wander(start: Wall, plan: Plan, edit rng: Rng) -> List<Direction>? {
+  var journey = List<Direction>(), visited: List<Place> = [start.mole], place = start.mole
+  for _ in 0..plan.steps {
+    open = Direction.all.filter(direction => {
+      (start.at(place.next(direction)) is some(:find(_) | :mole))
+        and journey.last() != opposite(direction)
+        and (plan.may_cross or not visited.has(place.next(direction)))
+    })
+
+    chosen = try rng.choice(open)
+    place = place.next(chosen)
+    journey.push(chosen)
+    visited.push(place)
+  }
+
+  journey
+}
+
+// The total of every find's distance from its own layer.
+fn muddle(muddled: Wall) -> Int {
+  var total = 0
+  for i, square in muddled.squares { total += square.rows_from_home(i / width).abs() }
+  total
+}

@@ -1,0 +1,26 @@
+import ./attempt { Attempt }
+import ./sketch { sketch }
+
+test "every trench follows its level's plan, and its trail solves it" (level: Level, seed: u32) {
+  trench = make_trench(level, seed)
+  plan = plans[level - 1]
+  expect trench.muddled.depth == plan.depth and trench.limit() == plan.steps
+  expect trench.muddled.squares.count(square => square is :stone) == plan.stones
+  expect not Attempt.new(trench).is_accepted()
+
+  // No piece of the trail cancels another.
+  solved = Attempt.of(trench, trench.trail())
+  expect solved.is_accepted() and solved.tunnel == trench.trail()
+}
+
+test "a seed repeats its trench, and other seeds give other trenches" {
+  level = each(1..=last_level)
+  expect make_trench(level, 7) == make_trench(level, 7)
+  expect Set.of(List.filled_by(10, seed => sketch(make_trench(level, u32(seed)).muddled))).size
+    == 10
+}
+
+test "a trench has a clue for at least every third piece" {
+  trench = make_trench(each(1..=last_level), u32(each(0..10)))
+  expect muddle(trench.muddled) * 3 >= trench.limit()
+}
