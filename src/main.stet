@@ -30,7 +30,7 @@ fn run_on_screen(edit app: App) -> ui.Ending {
 
 fn main() -> u8 {
   _ = cli.read<Options>("mole") catch e { return cli.report(e) }
-  var app = App.new()
+  var app = App.new(1, u32(Random.below(100_000)))
   ending = run_on_screen(edit app) catch e {
     return io.report(1, "mole: can't use the terminal: {e}")
   }

@@ -1,6 +1,6 @@
 // Paints a wall of earth. Nothing is told by color alone.
 import extra/tui { Color, Frame, Style }
-import ./wall { Layer, Place, Square, Wall, places, width }
+import ./wall { Direction, Layer, Place, Square, Wall, places, width }
 
 // A square is a token three cells wide, with a cell of earth on each side and a row above and
 // below.
@@ -10,6 +10,7 @@ pub const picture_columns = width * square_columns
 const sky = Color.numbered(153)
 const grass = Color.numbered(64)
 const dark = Color.numbered(233)
+const burrow = Style { color: :numbered(230), background: dark, bold: true }
 
 data Look { symbol: Str, earth: Color, ink: Color }
 
@@ -25,16 +26,36 @@ table look(layer: Layer) -> Look {
 // The grass takes two rows, and each layer has a row of squares and a seam below it.
 pub fn picture_rows(wall: Wall) -> Int { 2 + 2 * wall.depth }
 
+// Returns the picture's row for a row of squares.
+pub fn layer_row(row: Int) -> Int { 2 + 2 * row }
+
 // Returns the column and row of the middle of a square.
 fn center(place: Place) -> (Int, Int) {
-  (Int(place.column) * square_columns + 2, 2 + 2 * Int(place.row))
+  (Int(place.column) * square_columns + 2, layer_row(Int(place.row)))
 }
 
-pub fn paint(wall: Wall) -> Frame {
+// The tunnel starts at the mole, and has to be a legal one.
+pub fn paint(wall: Wall, tunnel: [Direction]) -> Frame {
   var frame = Frame.new((picture_columns, picture_rows(wall)))
   paint_earth(edit frame, wall)
-  for i, place in places(wall.depth) { paint_square(edit frame, place, wall.squares[i]) }
 
+  var passed: List<Place> = [wall.mole], end = wall.mole
+  for direction in tunnel {
+    end = end.next(direction)
+    passed.push(end)
+  }
+
+  for place in passed {
+    (column, row) = center(place)
+    frame.put(column - 1, row, "   ", burrow)
+  }
+
+  for i, direction in tunnel { paint_piece(edit frame, passed[i], direction) }
+  for i, place in places(wall.depth) {
+    paint_square(edit frame, place, wall.squares[i], passed.has(place))
+  }
+
+  if not tunnel.is_empty() { paint_end(edit frame, end) }
   frame
 }
 
@@ -43,26 +64,52 @@ fn paint_earth(edit frame: Frame, wall: Wall) {
   var above = grass
   for row, layer in Layer.all[..wall.depth] {
     earth = look(layer).earth
-    frame.put(0, 1 + 2 * row, "▄".repeat(picture_columns), Style {
+    frame.put(0, layer_row(row) - 1, "▄".repeat(picture_columns), Style {
       color: earth,
       background: above,
     })
 
-    frame.put(0, 2 + 2 * row, " ".repeat(picture_columns), Style { background: earth })
+    frame.put(0, layer_row(row), " ".repeat(picture_columns), Style { background: earth })
     above = earth
   }
 
-  frame.put(0, 1 + 2 * wall.depth, "▀".repeat(picture_columns), Style { color: above })
+  frame.put(0, layer_row(wall.depth) - 1, "▀".repeat(picture_columns), Style { color: above })
 }
 
-fn paint_square(edit frame: Frame, place: Place, square: Square) {
-  (column, row) = center(place)
-  earth = look(Layer.all[Int(place.row)]).earth
-  (token, style) = match square {
-    :stone => ("▟█▙", Style { color: :numbered(247), background: earth })
-    :mole => ("o.o", Style { color: :numbered(218), background: dark, bold: true })
-    :find(layer) => (" {look(layer).symbol} ", Style { color: look(layer).ink, background: earth })
+fn paint_piece(edit frame: Frame, from: Place, direction: Direction) {
+  (column, row) = center(from)
+  match direction {
+    :up => frame.put(column - 1, row - 1, " ┃ ", burrow)
+    :down => frame.put(column - 1, row + 1, " ┃ ", burrow)
+    :left => frame.put(column - 4, row, "━━━━", burrow)
+    :right => frame.put(column + 1, row, "━━━━", burrow)
   }
+}
 
-  frame.put(column - 1, row, token, style)
+fn paint_square(edit frame: Frame, place: Place, square: Square, is_in_tunnel: Bool) {
+  (column, row) = center(place)
+  ground = if is_in_tunnel { dark } else { look(Layer.all[Int(place.row)]).earth }
+  match square {
+    :stone => frame.put(column - 1, row, "▟█▙", Style { color: :numbered(247), background: ground })
+    :mole => frame.put(column - 1, row, "o.o", Style { ..burrow, color: :numbered(218) })
+    :find(layer) => {
+      own = look(layer)
+      distance = square.rows_from_home(Int(place.row))
+      if distance == 0 {
+        frame.put(column, row, own.symbol, Style { color: own.ink, background: ground })
+      } else {
+        // The arrows point toward the find's own layer.
+        arrow = if distance > 0 { "↓" } else { "↑" }
+        style = Style { color: dark, background: own.ink, bold: true }
+        frame.put(column - 1, row, "{arrow}{own.symbol}{arrow}", style)
+      }
+    }
+  }
+}
+
+// Brackets the square from which the next piece will be laid.
+fn paint_end(edit frame: Frame, place: Place) {
+  (column, row) = center(place)
+  frame.put(column - 2, row, "[", burrow)
+  frame.put(column + 2, row, "]", burrow)
 }

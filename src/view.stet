@@ -1,12 +1,108 @@
 // What the screen shows, and what each key does.
 import extra/term_ui as ui
-import extra/tui { Style }
+import extra/tui { Frame, Key, Run, Style }
 import ./app { App }
-import ./picture
+import ./picture { picture_columns, picture_rows }
+import ./wall { Direction, Layer, Wall, width }
+
+// The layers' names stand between the two views.
+const gutter_columns = 10
+const second_view_column = picture_columns + gutter_columns
+const screen_columns = second_view_column + picture_columns
+
+const bold = Style { bold: true }
+const dim = Style { dim: true }
+const good = Style { color: :green, bold: true }
+const warning = Style { color: :yellow, bold: true }
+
+data Control { key: Key, letter: Char, arrow: Str }
+
+table control(direction: Direction) -> Control {
+  :up    => Control { key: :up, letter: 'w', arrow: "↑" }
+  :down  => Control { key: :down, letter: 's', arrow: "↓" }
+  :left  => Control { key: :left, letter: 'a', arrow: "←" }
+  :right => Control { key: :right, letter: 'd', arrow: "→" }
+}
 
 pub fn show(edit app: App) {
-  ui.label("Where the Mole Went", style: Style { bold: true })
-  ui.canvas((edit frame) => frame.put_frame(0, 0, picture.paint(app.wall)))
-  if ui.is_pressed(:char('q'), help: "quit") { ui.quit() }
-  ui.key_help()
+  handle_keys(edit app)
+  ui.row(height: :fill, () => {
+    ui.spacer()
+    ui.column(width: :fixed(screen_columns), () => page(app))
+    ui.spacer()
+  })
+}
+
+fn handle_keys(edit app: App) {
+  for direction in Direction.all {
+    keys = control(direction)
+    if ui.is_pressed(keys.key) or ui.is_pressed(:char(keys.letter)) { app.extend(direction) }
+  }
+
+  if ui.is_pressed(:backspace) or ui.is_pressed(:char('u')) { app.lift() }
+  if ui.is_pressed(:char('c')) { app.clear() }
+  if ui.is_pressed(:char('q')) { ui.quit() }
+}
+
+fn page(app: App) {
+  ui.label("Where the Mole Went", style: bold)
+  ui.label("")
+  ui.canvas(height: :fixed(1 + picture_rows(app.attempt.trench.muddled)), (edit frame) => {
+    both_views(edit frame, app)
+  })
+
+  pieces(app)
+  ui.spacer()
+  key_help([("Arrows", "lay a piece"), ("Backspace", "lift one"), ("c", "clear"), ("q", "quit")])
+}
+
+fn both_views(edit frame: Frame, app: App) {
+  frame.put(0, 0, "As it was found", bold)
+  frame.put_frame(0, 1, picture.paint(app.attempt.trench.muddled, app.attempt.tunnel))
+
+  undone = app.attempt.undone()
+  frame.put(second_view_column, 0, "With your tunnel undone", bold)
+  frame.put_frame(second_view_column, 1, picture.paint(undone, []))
+  for row, layer in Layer.all[..undone.depth] {
+    name = layer.title.pad_end(gutter_columns - 3)
+    (mark, style) = if is_restored(undone, layer) { ("✓", good) } else { ("✗", warning) }
+    frame.put_row(picture_columns + 1, 1 + picture.layer_row(row), [
+      Run { text: "{name} " },
+      Run { text: mark, style },
+    ])
+  }
+}
+
+// True if a layer has all of its own finds, and no others.
+fn is_restored(undone: Wall, layer: Layer) -> Bool {
+  for i, square in undone.squares {
+    if square is :find(home) and (home == layer) != (i / width == Int(layer)) { return false }
+  }
+
+  true
+}
+
+fn pieces(app: App) {
+  laid = app.attempt.tunnel.size
+  limit = app.attempt.trench.limit()
+  ui.styled_text([
+    Run { text: "Pieces {laid}/{limit}".pad_end(14) },
+    Run { text: arrows(app.attempt.tunnel), style: bold },
+    Run { text: "· ".repeat(limit - laid), style: dim },
+  ])
+}
+
+fn arrows(route: [Direction]) -> Text {
+  route.map(direction => "{control(direction).arrow} ").join("")
+}
+
+// The library's help would list each arrow and each alternative key by itself.
+fn key_help(keys: [(Str, Str)]) {
+  var runs = List<Run>()
+  for (key, action) in keys {
+    runs.push(Run { text: key, style: bold })
+    runs.push(Run { text: " {action}  ", style: dim })
+  }
+
+  ui.styled_text(runs)
 }
