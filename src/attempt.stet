@@ -10,7 +10,7 @@ pub type Attempt { pub readonly trench: Trench, pub readonly tunnel: List<Direct
 
 pub type Outcome = laid | lifted | hit_stone | hit_edge | out_of_pieces
 
-pub fn Attempt.new(trench: Trench) -> Attempt {
+pub fn Attempt.new(take trench: Trench) -> Attempt {
   claim result.trench == trench and result.tunnel.is_empty()
 
   Attempt { trench, tunnel: [] }

@@ -7,10 +7,19 @@ import screen_io { ScreenIo }
 import terminal
 import extra/term_ui as ui
 import ./app { App }
+import ./levels { Level }
 import ./view
 
 // Retrace the tunnel of a mole that has muddled the layers of a dig.
-data Options is cli.Cli {}
+data Options {
+  level: Level = 1,  // start at this level, from 1 to 8
+  seed: u32?,        // play the trenches that this number gives
+}
+
+Options is cli.Cli
+
+// Any seed will do, but a short one is easier to pass on.
+const random_seeds = 100_000
 
 // How long the program has to finish after a signal such as SIGTERM.
 const time_to_stop = 5s
@@ -29,8 +38,8 @@ fn run_on_screen(edit app: App) -> ui.Ending {
 }
 
 fn main() -> u8 {
-  _ = cli.read<Options>("mole") catch e { return cli.report(e) }
-  var app = App.new(1, u32(Random.below(100_000)))
+  options = cli.read<Options>("mole") catch e { return cli.report(e) }
+  var app = App.new(options.level, options.seed else u32(Random.below(random_seeds)))
   ending = run_on_screen(edit app) catch e {
     return io.report(1, "mole: can't use the terminal: {e}")
   }

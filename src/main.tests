@@ -35,3 +35,17 @@ test "it says so if there's no terminal" {
   Terminal.attached = false
   expect main() == 1 and Log.lines.any(line => line.contains("can't use the terminal"))
 }
+
+test "a level and a seed choose the trench" {
+  run_as_written()
+  Env.arguments = ["--level", "8", "--seed", "4294967295"]
+  Stdin.after(1s, "q")
+  expect main() == 0 and Stdout.out.contains("Level 8 of 8, seed 4294967295")
+}
+
+test "a level or a seed that's out of range is refused" {
+  (option, value) =
+    each(("--level", "0"), ("--level", "9"), ("--seed", "-1"), ("--seed", "4294967296"))
+  Env.arguments = [option, value]
+  expect main() == 2
+}

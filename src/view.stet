@@ -2,8 +2,10 @@
 import extra/term_ui as ui
 import extra/tui { Frame, Key, Run, Style }
 import ./app { App }
+import ./attempt { Attempt }
+import ./levels { last_level }
 import ./picture { picture_columns, picture_rows }
-import ./wall { Direction, Layer, Wall, width }
+import ./wall { Direction, Layer, Wall, opposite, width }
 
 // The layers' names stand between the two views.
 const gutter_columns = 10
@@ -41,19 +43,28 @@ fn handle_keys(edit app: App) {
 
   if ui.is_pressed(:backspace) or ui.is_pressed(:char('u')) { app.lift() }
   if ui.is_pressed(:char('c')) { app.clear() }
+  if ui.is_pressed(:enter) { app.advance() }
+  if ui.is_pressed(:char('n')) { app.replace_trench() }
   if ui.is_pressed(:char('q')) { ui.quit() }
 }
 
 fn page(app: App) {
-  ui.label("Where the Mole Went", style: bold)
+  ui.row(() => {
+    ui.label("Where the Mole Went", style: bold, width: :fill)
+    ui.label("Level {app.level} of {last_level}, seed {app.seed}", style: dim)
+  })
+
   ui.label("")
   ui.canvas(height: :fixed(1 + picture_rows(app.attempt.trench.muddled)), (edit frame) => {
     both_views(edit frame, app)
   })
 
   pieces(app)
+  ui.label("")
+  ui.styled_text([message(app)])
   ui.spacer()
-  key_help([("Arrows", "lay a piece"), ("Backspace", "lift one"), ("c", "clear"), ("q", "quit")])
+  key_help([("Arrows", "lay a piece"), ("Backspace", "lift one"), ("c", "clear")])
+  key_help([("n", "new trench"), ("q", "quit")])
 }
 
 fn both_views(edit frame: Frame, app: App) {
@@ -94,6 +105,56 @@ fn pieces(app: App) {
 
 fn arrows(route: [Direction]) -> Text {
   route.map(direction => "{control(direction).arrow} ").join("")
+}
+
+const introduction = "Each time the mole (o.o) entered a square, it kicked that square's find back "
+  + "into the one it had just left. Lay its tunnel backward, from where it sleeps."
+
+fn message(app: App) -> Run {
+  if app.attempt.is_accepted() {
+    next = if app.level == last_level {
+      "That was the last level! Press Enter for another like it."
+    } else {
+      "Press Enter for the next level."
+    }
+
+    return Run { text: "Solved! Every find is back in its own layer.\n{next}", style: good }
+  }
+
+  if app.outcome is some(:hit_stone) {
+    return Run { text: "A stone is in the way.", style: warning }
+  }
+
+  if app.outcome is some(:hit_edge) {
+    return Run { text: "The trench ends there.", style: warning }
+  }
+
+  if app.attempt.tunnel.size == app.attempt.trench.limit() {
+    return Run { text: "You're out of pieces. Lift some, and try another way.", style: warning }
+  }
+
+  Run { text: describe_last_piece(app.attempt) else introduction }
+}
+
+// Says what undoing the last piece does to the find that it moves.
+fn describe_last_piece(attempt: Attempt) -> Text? {
+  direction = try attempt.tunnel.last()
+  undone = attempt.undone()
+  landing = undone.mole.next(opposite(direction))
+  some(:find(layer)) = undone.at(landing) else panic("the mole has just kicked a find there")
+  before = (Int(layer) - undone.mole.row).abs()
+  after = (Int(layer) - landing.row).abs()
+  what_happens = if after == before {
+    "slides along, and stays as deep as it was"
+  } else if after == 0 {
+    "goes back to its own layer"
+  } else if after < before {
+    "moves closer to its own layer"
+  } else {
+    "moves away from its own layer"
+  }
+
+  "The {layer.title} {layer.find} {what_happens}."
 }
 
 // The library's help would list each arrow and each alternative key by itself.

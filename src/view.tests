@@ -60,3 +60,49 @@ test "Backspace and u lift a piece, and c lifts them all" {
   expect screen_after("aw{each(backspace, "u")}") == screen_after("a")
   expect screen_after("awdc") == screen_after("")
 }
+
+test "the message says what the last piece did, or why a piece was refused" {
+  (keys, text) = each(
+    ("", "Lay its tunnel backward, from where it sleeps."),
+    ("a", "The Viking sword slides along, and stays as deep as it was."),
+    ("aw", "The Viking sword goes back to its own layer."),
+    ("w", "The Tudor horseshoe moves away from its own layer."),
+    ("dd", "A stone is in the way."),
+    ("s", "The trench ends there."),
+    ("wddd", "You're out of pieces."),
+    ("wdddd", "You're out of pieces."),
+    ("awdw", "Solved!"),
+    ("awdww", "Solved!"),
+  )
+
+  expect screen_after(keys).replace("\n", " ").contains(text)
+}
+
+test "Enter moves on only from a solved trench" {
+  expect screen_after("awd\r") == screen_after("awd")
+  expect screen_after("awdwu\r") == screen_after("awd")
+  expect screen_after("awdw\r").contains("Level 2 of 8, seed 1")
+}
+
+test "n gives another trench of the same level, with no pieces laid" {
+  screen = screen_after("awn")
+  expect screen.contains("Level 1 of 8, seed 2") and screen.contains("Pieces 0/4")
+  expect layer_rows(screen) != layer_rows(screen_after(""))
+}
+
+fn Game.solve(edit self) -> Text {
+  @press(@app.attempt.trench.trail().map(direction => "{control(direction).letter}").join(""))
+}
+
+test "every level can be played through, and the last goes on with new trenches" {
+  var game = Game()
+  for level in 1..=last_level {
+    screen = game.solve()
+    expect screen.contains("Level {level} of 8") and screen.contains("Solved!")
+    expect not screen.contains("✗") and not screen.contains("…")
+    expect screen.contains("That was the last level!") == (level == last_level)
+    _ = game.press("\r")
+  }
+
+  expect game.press("").contains("Level 8 of 8, seed 2")
+}
