@@ -2,7 +2,8 @@
 // screen.
 import ./attempt { Attempt, Outcome }
 import ./levels { Level, last_level, make_trench }
-import ./wall { Direction }
+import ./route { followed }
+import ./wall { Direction, Wall }
 
 pub type App {
   pub readonly level: Level,
@@ -10,22 +11,48 @@ pub type App {
   pub readonly attempt: Attempt,
   // What came of the latest move, unless the tunnel has since been changed in another way.
   pub readonly outcome: Outcome? = none,
+  // During a replay, how many pieces it has undone so far.
+  pub readonly replayed: Size? = none,
 }
+  claim if @replayed is some(pieces) { pieces < @attempt.tunnel.size }
 
 pub fn App.new(level: Level, seed: u32) -> App {
   App { level, seed, attempt: Attempt.new(make_trench(level, seed)) }
 }
 
-pub fn App.extend(edit self, direction: Direction) { @outcome = @attempt.extend(direction) }
+pub fn App.extend(edit self, direction: Direction) {
+  @replayed = none
+  @outcome = @attempt.extend(direction)
+}
 
 pub fn App.lift(edit self) {
+  @replayed = none
   @attempt.lift()
   @outcome = none
 }
 
 pub fn App.clear(edit self) {
+  @replayed = none
   @attempt = Attempt.new(@attempt.trench)
   @outcome = none
+}
+
+// Undoes the tunnel again from its start, a piece at a time, or cuts that short.
+pub fn App.toggle_replay(edit self) {
+  @replayed = if @replayed is none and not @attempt.tunnel.is_empty() { 0 } else { none }
+}
+
+pub fn App.continue_replay(edit self) {
+  pieces = @replayed else return
+  @replayed = if pieces + 1 < @attempt.tunnel.size { pieces + 1 } else { none }
+}
+
+// The wall that the second view shows.
+pub fn App.second_view(self) -> Wall {
+  claim followed(@attempt.trench.muddled, @attempt.tunnel[..(@replayed else @attempt.tunnel.size)])
+    == result
+
+  if @replayed is some(pieces) { @attempt.partly_undone(pieces) } else { @attempt.undone() }
 }
 
 // Swaps this trench for another of the same level.

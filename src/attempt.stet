@@ -22,7 +22,18 @@ pub fn Attempt.undone(self) -> Wall {
   claim followed(@trench.muddled, @tunnel) == result
   claim has_same_contents(result, @trench.muddled)
 
-  follow(@trench.muddled, @tunnel) else panic("a tunnel is never blocked")
+  @partly_undone(@tunnel.size)
+}
+
+// Returns the wall with just the first pieces of the tunnel undone.
+pub fn Attempt.partly_undone(self, pieces: Size) -> Wall {
+  require pieces <= @tunnel.size
+  claim never panics
+  claim followed(@trench.muddled, @tunnel[..pieces]) == result
+  claim has_same_contents(result, @trench.muddled)
+
+  proof route.routes_join(@trench.muddled, @tunnel[..pieces], @tunnel[pieces..])
+  follow(@trench.muddled, @tunnel[..pieces]) else panic("a tunnel is never blocked")
 }
 
 // This looks only at the finds, and never at the way that the mole really went.

@@ -12,6 +12,8 @@ const gutter_columns = 10
 const second_view_column = picture_columns + gutter_columns
 const screen_columns = second_view_column + picture_columns
 
+const replay_beat = 450ms
+
 const bold = Style { bold: true }
 const dim = Style { dim: true }
 const good = Style { color: :green, bold: true }
@@ -28,6 +30,7 @@ table control(direction: Direction) -> Control {
 
 pub fn show(edit app: App) {
   handle_keys(edit app)
+  if app.replayed is not none and ui.every("replay", replay_beat) { app.continue_replay() }
   ui.row(height: :fill, () => {
     ui.spacer()
     ui.column(width: :fixed(screen_columns), () => page(app))
@@ -43,6 +46,7 @@ fn handle_keys(edit app: App) {
 
   if ui.is_pressed(:backspace) or ui.is_pressed(:char('u')) { app.lift() }
   if ui.is_pressed(:char('c')) { app.clear() }
+  if ui.is_pressed(:char(' ')) { app.toggle_replay() }
   if ui.is_pressed(:enter) { app.advance() }
   if ui.is_pressed(:char('n')) { app.replace_trench() }
   if ui.is_pressed(:char('q')) { ui.quit() }
@@ -64,15 +68,21 @@ fn page(app: App) {
   ui.styled_text([message(app)])
   ui.spacer()
   key_help([("Arrows", "lay a piece"), ("Backspace", "lift one"), ("c", "clear")])
-  key_help([("n", "new trench"), ("q", "quit")])
+  key_help([("Space", "watch it undone"), ("n", "new trench"), ("q", "quit")])
 }
 
 fn both_views(edit frame: Frame, app: App) {
   frame.put(0, 0, "As it was found", bold)
   frame.put_frame(0, 1, picture.paint(app.attempt.trench.muddled, app.attempt.tunnel))
 
-  undone = app.attempt.undone()
-  frame.put(second_view_column, 0, "With your tunnel undone", bold)
+  undone = app.second_view()
+  heading = if app.replayed is some(done) {
+    "Undoing your tunnel: {done} of {app.attempt.tunnel.size}"
+  } else {
+    "With your tunnel undone"
+  }
+
+  frame.put(second_view_column, 0, heading, bold)
   frame.put_frame(second_view_column, 1, picture.paint(undone, []))
   for row, layer in Layer.all[..undone.depth] {
     name = layer.title.pad_end(gutter_columns - 3)

@@ -106,3 +106,32 @@ test "every level can be played through, and the last goes on with new trenches"
 
   expect game.press("").contains("Level 8 of 8, seed 2")
 }
+
+fn Game.wait(edit self, time: Duration) -> Text {
+  @session.advance(time)
+  @press("")
+}
+
+fn second_view(screen: Str) -> List<Text> {
+  layer_rows(screen).map(row => row.char_list()[picture_columns..].map(char => "{char}").join(""))
+}
+
+test "Space undoes the tunnel again, a piece at a time" {
+  var game = Game()
+  var screen = game.press("awdw ")
+  for done in 0..4 {
+    expect screen.contains("Undoing your tunnel: {done} of 4")
+    expect second_view(screen) == second_view(screen_after("awdw"[..done]))
+    screen = game.wait(replay_beat)
+  }
+
+  expect screen == screen_after("awdw")
+}
+
+test "changing the tunnel or pressing Space again ends a replay" {
+  key = each("d", "s", "u", "c", "n")
+  expect screen_after("aw {key}") == screen_after("aw{key}")
+  expect screen_after("aw  ") == screen_after("aw")
+}
+
+test "there's nothing to replay without a tunnel" { expect screen_after(" ") == screen_after("") }
