@@ -13,7 +13,10 @@ pub type App {
   pub readonly outcome: Outcome? = none,
   // During a replay, how many pieces it has undone so far.
   pub readonly replayed: Size? = none,
+  // How many steps of the mole's own trail have been given away.
+  pub readonly hints: Size = 0,
 }
+  claim @hints <= @attempt.trench.limit()
   claim if @replayed is some(pieces) { pieces < @attempt.tunnel.size }
 
 pub fn App.new(level: Level, seed: u32) -> App {
@@ -35,6 +38,11 @@ pub fn App.clear(edit self) {
   @replayed = none
   @attempt = Attempt.new(@attempt.trench)
   @outcome = none
+}
+
+// A hint leaves the tunnel alone, since that may be on its way to another solution.
+pub fn App.give_hint(edit self) {
+  if @hints < @attempt.trench.limit() { @hints += 1 }
 }
 
 // Undoes the tunnel again from its start, a piece at a time, or cuts that short.

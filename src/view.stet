@@ -12,6 +12,9 @@ const gutter_columns = 10
 const second_view_column = picture_columns + gutter_columns
 const screen_columns = second_view_column + picture_columns
 
+// The hints line up under the pieces.
+const label_columns = 14
+
 const replay_beat = 450ms
 
 const bold = Style { bold: true }
@@ -47,6 +50,7 @@ fn handle_keys(edit app: App) {
   if ui.is_pressed(:backspace) or ui.is_pressed(:char('u')) { app.lift() }
   if ui.is_pressed(:char('c')) { app.clear() }
   if ui.is_pressed(:char(' ')) { app.toggle_replay() }
+  if ui.is_pressed(:char('h')) { app.give_hint() }
   if ui.is_pressed(:enter) { app.advance() }
   if ui.is_pressed(:char('n')) { app.replace_trench() }
   if ui.is_pressed(:char('q')) { ui.quit() }
@@ -64,11 +68,12 @@ fn page(app: App) {
   })
 
   pieces(app)
+  paw_prints(app)
   ui.label("")
   ui.styled_text([message(app)])
   ui.spacer()
   key_help([("Arrows", "lay a piece"), ("Backspace", "lift one"), ("c", "clear")])
-  key_help([("Space", "watch it undone"), ("n", "new trench"), ("q", "quit")])
+  key_help([("Space", "watch it undone"), ("h", "hint"), ("n", "new trench"), ("q", "quit")])
 }
 
 fn both_views(edit frame: Frame, app: App) {
@@ -107,10 +112,16 @@ fn pieces(app: App) {
   laid = app.attempt.tunnel.size
   limit = app.attempt.trench.limit()
   ui.styled_text([
-    Run { text: "Pieces {laid}/{limit}".pad_end(14) },
+    Run { text: "Pieces {laid}/{limit}".pad_end(label_columns) },
     Run { text: arrows(app.attempt.tunnel), style: bold },
     Run { text: "· ".repeat(limit - laid), style: dim },
   ])
+}
+
+fn paw_prints(app: App) {
+  if app.hints == 0 { return ui.label("") }
+  prints = arrows(app.attempt.trench.trail()[..app.hints])
+  ui.label("Paw prints".pad_end(label_columns) + prints, style: Style { color: :cyan })
 }
 
 fn arrows(route: [Direction]) -> Text {

@@ -135,3 +135,14 @@ test "changing the tunnel or pressing Space again ends a replay" {
 }
 
 test "there's nothing to replay without a tunnel" { expect screen_after(" ") == screen_after("") }
+
+test "each h gives away one more step of the trail, and leaves the tunnel alone" {
+  expect not screen_after("").contains("Paw prints")
+  expect screen_after("whh").contains("Pieces 1/4    ↑ · · ·\nPaw prints    ← ↑\n")
+  expect screen_after("hhhhhh").contains("Paw prints    ← ↑ → ↑\n")
+}
+
+test "hints outlast a cleared tunnel, but not the trench" {
+  expect screen_after("hac").contains("Paw prints    ←\n")
+  expect not screen_after(each("hn", "hawdw\r")).contains("Paw prints")
+}
