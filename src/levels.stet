@@ -19,6 +19,8 @@ const plans = [
   Plan { depth: 6, stones: 7, steps: 24, may_cross: true },
 ]
 
+pub fn mole_may_cross(level: Level) -> Bool { plans[level - 1].may_cross }
+
 // A random journey often leaves few clues, or has a much shorter explanation. The most muddled of
 // this many usually has plenty of clues, and needs nearly all of its pieces.
 const candidate_count = 40

@@ -3,7 +3,7 @@ import extra/term_ui as ui
 import extra/tui { Frame, Key, Run, Style }
 import ./app { App }
 import ./attempt { Attempt }
-import ./levels { last_level }
+import ./levels { Level, last_level, mole_may_cross }
 import ./picture { picture_columns, picture_rows }
 import ./wall { Direction, Layer, Wall, opposite, width }
 
@@ -128,8 +128,19 @@ fn arrows(route: [Direction]) -> Text {
   route.map(direction => "{control(direction).arrow} ").join("")
 }
 
-const introduction = "Each time the mole (o.o) entered a square, it kicked that square's find back "
-  + "into the one it had just left. Lay its tunnel backward, from where it sleeps."
+fn introduction(level: Level) -> Str {
+  if mole_may_cross(level) {
+    """
+      This mole may have crossed its own tunnel, and kicked some finds more than once.
+      Lay the tunnel backward, from where it sleeps. Yours may cross itself too.
+      """
+  } else {
+    """
+      Each time the mole (o.o) entered a square, it kicked that square's find back
+      into the one it had just left. Lay its tunnel backward, from where it sleeps.
+      """
+  }
+}
 
 fn message(app: App) -> Run {
   if app.attempt.is_accepted() {
@@ -154,7 +165,7 @@ fn message(app: App) -> Run {
     return Run { text: "You're out of pieces. Lift some, and try another way.", style: warning }
   }
 
-  Run { text: describe_last_piece(app.attempt) else introduction }
+  Run { text: describe_last_piece(app.attempt) else introduction(app.level) }
 }
 
 // Says what undoing the last piece does to the find that it moves.

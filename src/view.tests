@@ -146,3 +146,11 @@ test "hints outlast a cleared tunnel, but not the trench" {
   expect screen_after("hac").contains("Paw prints    ←\n")
   expect not screen_after(each("hn", "hawdw\r")).contains("Paw prints")
 }
+
+test "the player is told when the mole may have crossed its tunnel" {
+  level = each(1..=last_level)
+  var game = Game(level)
+  screen = game.press("")
+  expect screen.contains("crossed its own tunnel") == (level >= 4)
+  expect screen.contains("q quit") and not screen.contains("…")
+}
