@@ -12,6 +12,9 @@ const gutter_columns = 10
 const second_view_column = picture_columns + gutter_columns
 const screen_columns = second_view_column + picture_columns
 
+// The rows that the page needs, apart from the pictures.
+const text_rows = 10
+
 // The hints line up under the pieces.
 const label_columns = 14
 
@@ -34,10 +37,20 @@ table control(direction: Direction) -> Control {
 pub fn show(edit app: App) {
   handle_keys(edit app)
   if app.replayed is not none and ui.every("replay", replay_beat) { app.continue_replay() }
-  ui.row(height: :fill, () => {
-    ui.spacer()
-    ui.column(width: :fixed(screen_columns), () => page(app))
-    ui.spacer()
+  ui.with_size((columns, rows) => {
+    // A view with squares cut off would be a different puzzle.
+    needed_rows = picture_rows(app.attempt.trench.muddled) + text_rows
+    if columns < screen_columns or rows < needed_rows {
+      return ui.text(
+        "Make the terminal at least {screen_columns} by {needed_rows}, or press q to quit."
+      )
+    }
+
+    ui.row(height: :fill, () => {
+      ui.spacer()
+      ui.column(width: :fixed(screen_columns), () => page(app))
+      ui.spacer()
+    })
   })
 }
 

@@ -154,3 +154,48 @@ test "the player is told when the mole may have crossed its tunnel" {
   expect screen.contains("crossed its own tunnel") == (level >= 4)
   expect screen.contains("q quit") and not screen.contains("…")
 }
+
+test "a terminal that's too small says so, and the game carries on when it's larger" {
+  var game = Game()
+  _ = game.press("aw")
+  game.session.resize(each((79, 24), (80, 17)))
+  expect game.press("").trim() == "Make the terminal at least 80 by 18, or press q to quit."
+  game.session.resize((80, 24))
+  expect game.press("") == screen_after("aw")
+}
+
+test "a screen of any size shows all of the page or none of it" (
+  level: Level,
+  columns: u8,
+  rows: u8,
+) {
+  var game = Game(level)
+  game.session.resize((Int(columns), Int(rows)))
+  screen = game.press("h")
+  depth = game.app.attempt.trench.muddled.depth
+  fits = columns >= 80 and rows >= 12 + 2 * depth
+  expect layer_rows(screen).size == if fits { depth } else { 0 }
+  if fits {
+    expect screen.contains("from where it sleeps") and screen.contains("q quit")
+  }
+}
+
+// Counts each kind of find and the stones, as they're drawn in the second view.
+fn drawn_contents(screen: Str) -> List<Int> {
+  drawn = second_view(screen).join("")
+  ["☼", "Ω", "†", "¤", "◆", "@", "▟█▙", "o.o"].map(symbol => drawn.count(symbol))
+}
+
+test "no keys add or lose a find on the screen" (level: Level, choices: List<u8>) {
+  keys = "wasdwasdwasduc h"
+  var game = Game(level)
+  contents = drawn_contents(game.press(""))
+  for choice in choices.first_items(40) {
+    _ = game.press("{Char(keys[Int(choice) % keys.size])}")
+    screen = game.wait(replay_beat / 2)
+    expect drawn_contents(screen) == contents
+    if game.app.replayed is none {
+      expect screen.contains("Solved!") == not screen.contains("✗")
+    }
+  }
+}
