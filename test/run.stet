@@ -1,18 +1,34 @@
 // Types into the built program, PROGRAM, on a terminal of its own, and checks what it draws.
-//
-// Keep this to starting, a key or two and quitting. Test whole screens with a ui.Session.
+// It plays every level, by asking for all of the hints and following them. So any seed will do,
+// and a failure prints the screen, which names the one that was drawn.
 import exec
 import net
 import settings
 import tasks
 import extra/tui
 
-// Plays the program's output on `screen`, which is a terminal emulator, until that shows `text`.
+// Plays more of the program's output on `screen`, which is a terminal emulator.
+fn read_more(terminal: net.Conn, edit screen: tui.Pane, awaited: Str) {
+  output = tasks.limit_waits(10s, () => terminal.next()) catch _ { none }
+  _ = screen.push(output else panic("it didn't show {awaited}, but {screen.frame(0).text()}"))
+}
+
 fn wait_for(terminal: net.Conn, edit screen: tui.Pane, text: Str) {
-  while not screen.frame(0).text().contains(text) {
-    output = tasks.limit_waits(10s, () => terminal.next()) catch _ { none }
-    _ = screen.push(output else panic("it didn't show {text}, but {screen.frame(0).text()}"))
-  }
+  while not screen.frame(0).text().contains(text) { read_more(terminal, edit screen, text) }
+}
+
+table arrow_key(arrow: Char) -> Text? {
+  '↑'  => "\x1b[A"
+  '↓'  => "\x1b[B"
+  '→'  => "\x1b[C"
+  '←'  => "\x1b[D"
+  else => none
+}
+
+fn hinted_keys(screen: tui.Pane) -> List<Text> {
+  text = screen.frame(0).text()
+  line = text.lines().first_where(each => each.starts_with("Paw prints")) else return []
+  line.char_list().filter_map(char => arrow_key(char))
 }
 
 fn main() {
@@ -25,11 +41,20 @@ fn main() {
     input_permit: exec.any_input(),
   }
 
-  // To pass arguments, write "{program} ARG" in place of `program`.
   :started(child) = exec.start(program, options) else panic("it didn't start")
   terminal = Exec.stream(child, :input) else panic("it has no terminal")
   var screen = tui.Pane.new(80, 24, 0)
-  wait_for(terminal, edit screen, "Where the Mole Went")
+  for i, pieces in [4, 7, 11, 10, 13, 16, 20, 24] {
+    wait_for(terminal, edit screen, "Level {i + 1} of 8")
+    wait_for(terminal, edit screen, "Pieces 0/{pieces}")
+    terminal.add("h".repeat(pieces).bytes)
+    while hinted_keys(screen).size < pieces { read_more(terminal, edit screen, "the hints") }
+    terminal.add(hinted_keys(screen).join("").bytes)
+    wait_for(terminal, edit screen, "Solved!")
+    terminal.add("\r".bytes)
+  }
+
+  wait_for(terminal, edit screen, "Pieces 0/24")
   terminal.add("q".bytes)
 
   // Read to the end, since it can't end while the terminal's buffer is full.
