@@ -12,7 +12,7 @@ import ./view
 
 // Retrace the tunnel of a mole that has muddled the layers of a dig.
 data Options {
-  level: Level = 1,  // start at this level, from 1 to 8
+  level: Level = 1,  // start at this level
   seed: u32?,        // play the trenches that this number gives
 }
 
