@@ -16,3 +16,14 @@
 4. Any tunnel within the limit that restores all the layers is accepted, even if it isn't the way
    that the mole went. No other tunnel is.
 5. The second view always shows what undoing my tunnel does, however I've laid and lifted pieces.
+
+## Other rules
+- A tunnel needn't use all of its pieces, or end where the mole went in. That place isn't shown.
+- Finds from the same layer are alike, so a find may return to any square of its layer.
+- A layer gets its ✓ when it has all of its own finds and no others.
+- A solved tunnel can still be changed, and Enter only goes on while it's solved.
+- Enter keeps the seed for the next level. `n`, or Enter after the last level, adds one to the seed.
+- Hints cost nothing and never change the tunnel. They last until the trench is left.
+- Changing the tunnel, or pressing Space again, ends a replay.
+- If the terminal is too small for the trench, it asks for a larger one, and the game is kept.
+- Nothing is saved between runs.
