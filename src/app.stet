@@ -1,6 +1,6 @@
 // The state of a game, and what the player can do to it. This module knows nothing about the
 // screen.
-import ./attempt { Attempt, Outcome }
+import ./attempt { Attempt, Outcome, is_move, outcome_of }
 import ./levels { Level, last_level, make_trench }
 import ./route { followed }
 import ./wall { Direction, Wall }
@@ -23,18 +23,46 @@ pub fn App.new(level: Level, seed: u32) -> App {
   App { level, seed, attempt: Attempt.new(make_trench(level, seed)) }
 }
 
+// The player is still in the same trench, and has the same hints.
+spec fn is_same_puzzle(after: App, before: App) -> Bool {
+  after.level == before.level
+    and after.seed == before.seed
+    and after.attempt.trench == before.attempt.trench
+    and after.hints == before.hints
+}
+
 pub fn App.extend(edit self, direction: Direction) {
+  claim never panics
+  claim is_same_puzzle(self, old self) and @replayed is none
+  claim @outcome is some(outcome)
+    and outcome == outcome_of(old @attempt, direction)
+    and is_move(old @attempt, direction, outcome, @attempt)
+
+  // A legal step within the limit is never refused, even once the trench is solved.
+  claim if (old @attempt).tunnel.size < @attempt.trench.limit()
+      and followed(@attempt.trench.muddled, (old @attempt).tunnel + [direction]) is some(after) {
+    @second_view() == after
+  }
+
   @replayed = none
   @outcome = @attempt.extend(direction)
 }
 
 pub fn App.lift(edit self) {
+  claim never panics
+  claim is_same_puzzle(self, old self) and @replayed is none and @outcome is none
+  claim @attempt.tunnel == (old @attempt).tunnel[..max((old @attempt).tunnel.size - 1, 0)]
+
   @replayed = none
   @attempt.lift()
   @outcome = none
 }
 
 pub fn App.clear(edit self) {
+  claim never panics
+  claim is_same_puzzle(self, old self) and @replayed is none and @outcome is none
+  claim @attempt.tunnel.is_empty()
+
   @replayed = none
   @attempt = Attempt.new(@attempt.trench)
   @outcome = none

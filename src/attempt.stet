@@ -49,15 +49,36 @@ pub spec fn restores_layers(trench: Trench, tunnel: [Direction]) -> Bool {
     and undone.is_in_order()
 }
 
+// What comes of a move. Whether the trench is already solved has no part in it.
+pub spec fn outcome_of(attempt: Attempt, direction: Direction) -> Outcome {
+  if attempt.tunnel.last() == opposite(direction) { return :lifted }
+  wall = attempt.undone()
+  match wall.at(wall.mole.next(direction)) {
+    none => :hit_edge
+    some(:stone) => :hit_stone
+    else => if attempt.tunnel.size < attempt.trench.journey.size { :laid } else { :out_of_pieces }
+  }
+}
+
+// True if a move made just the change to the tunnel that its outcome reports.
+pub spec fn is_move(
+  before: Attempt,
+  direction: Direction,
+  outcome: Outcome,
+  after: Attempt,
+) -> Bool {
+  after.trench == before.trench and match outcome {
+    :laid => after.tunnel == before.tunnel + [direction]
+    :lifted => before.tunnel == after.tunnel + [opposite(direction)]
+    :hit_stone | :hit_edge | :out_of_pieces => after.tunnel == before.tunnel
+  }
+}
+
 // Takes the end of the tunnel one square further. Going straight back would cancel the last piece,
 // so that lifts it, and doesn't spend another.
 pub fn Attempt.extend(edit self, direction: Direction) -> Outcome {
-  claim @trench == old @trench
-  claim match result {
-    :laid => @tunnel == old @tunnel + [direction]
-    :lifted => old @tunnel == @tunnel + [opposite(direction)]
-    :hit_stone | :hit_edge | :out_of_pieces => @tunnel == old @tunnel
-  }
+  claim never panics
+  claim result == outcome_of(old self, direction) and is_move(old self, direction, result, self)
 
   // A legal step within the limit is never refused.
   claim if (old @tunnel).size < @trench.limit()

@@ -84,6 +84,12 @@ test "Enter moves on only from a solved trench" {
   expect screen_after("awdw\r").contains("Level 2 of 8, seed 1")
 }
 
+test "a solved tunnel can still be changed" {
+  expect screen_after("awdws") == screen_after("awd")
+  expect screen_after("awdw{each("u", backspace)}") == screen_after("awd")
+  expect screen_after("awdwc") == screen_after("")
+}
+
 test "n gives another trench of the same level, with no pieces laid" {
   screen = screen_after("awn")
   expect screen.contains("Level 1 of 8, seed 2") and screen.contains("Pieces 0/4")
