@@ -1,6 +1,6 @@
 // The state of a game, and what the player can do to it. This module knows nothing about the
 // screen.
-import ./attempt { Attempt, Outcome, is_move, outcome_of }
+import ./attempt { Attempt, Outcome, is_move, outcome_of, restores_layers }
 import ./levels { Level, last_level, make_trench }
 import ./route { followed }
 import ./wall { Direction, Wall }
@@ -20,6 +20,11 @@ pub type App {
   claim if @replayed is some(pieces) { pieces < @attempt.tunnel.size }
 
 pub fn App.new(level: Level, seed: u32) -> App {
+  claim result.level == level and result.seed == seed
+  claim result.attempt.trench == make_trench(level, seed) and result.attempt.tunnel.is_empty()
+  claim result.outcome is none and result.replayed is none and result.hints == 0
+  claim not result.attempt.is_accepted()
+
   App { level, seed, attempt: Attempt.new(make_trench(level, seed)) }
 }
 
@@ -92,12 +97,50 @@ pub fn App.second_view(self) -> Wall {
 }
 
 // Swaps this trench for another of the same level.
-pub fn App.replace_trench(edit self) { self = App.new(@level, @seed +% 1) }
+pub fn App.replace_trench(edit self) {
+  claim self == App.new(old @level, old @seed +% 1)
+
+  self = App.new(@level, @seed +% 1)
+}
 
 // Moves on from a solved trench. After the last level there are more of the same.
 pub fn App.advance(edit self) {
-  claim if not (old self).attempt.is_accepted() { self == old self }
+  // It goes on exactly when the tunnel restores the layers, however many pieces are left over.
+  claim self
+    == if not restores_layers((old @attempt).trench, (old @attempt).tunnel) {
+      old self
+    } else if old @level < last_level {
+      App.new(old @level + 1, old @seed)
+    } else {
+      App.new(last_level, old @seed +% 1)
+    }
 
   if not @attempt.is_accepted() { return }
   if @level == last_level { @replace_trench() } else { self = App.new(@level + 1, @seed) }
+}
+
+// Clears the tunnel, lays another and presses Enter. It's here for its claim, which is about all
+// that a player does to win.
+pub fn App.after_playing(self, tunnel: [Direction]) -> App {
+  // Whatever the player did before, any tunnel that works gets them out of this trench, and they
+  // never lose a level by it.
+  claim if restores_layers(@attempt.trench, tunnel) {
+    result.level > @level or (result.level == last_level and result.seed != @seed)
+  }
+
+  var app = self
+  app.clear()
+  for done, direction in tunnel {
+    invariant is_same_puzzle(app, self) and app.attempt.tunnel.size <= done
+    invariant if restores_layers(@attempt.trench, tunnel) {
+      followed(@attempt.trench.muddled, app.attempt.tunnel)
+        == followed(@attempt.trench.muddled, tunnel[..done])
+    }
+
+    proof route.routes_join(@attempt.trench.muddled, tunnel[..done + 1], tunnel[done + 1..])
+    app.extend(direction)
+  }
+
+  app.advance()
+  app
 }

@@ -9,8 +9,8 @@ const backspace = "\x7f"
 type Game { app: App, session: ui.Session }
 
 // Level 1 with seed 1 is solved by left, up, right, up.
-fn Game.new(level: Int = 1) -> Game {
-  Game { app: App.new(level, 1), session: ui.Session.new((80, 24)) }
+fn Game.new(level: Int = 1, seed: u32 = 1) -> Game {
+  Game { app: App.new(level, seed), session: ui.Session.new((80, 24)) }
 }
 
 // Types these keys, and returns the text on the screen.
@@ -88,6 +88,34 @@ test "a solved tunnel can still be changed" {
   expect screen_after("awdws") == screen_after("awd")
   expect screen_after("awdw{each("u", backspace)}") == screen_after("awd")
   expect screen_after("awdwc") == screen_after("")
+}
+
+test "a tunnel with pieces to spare is accepted, whether or not the mole went that way" {
+  // The mole's trail is ssdwwdd, and its first two steps left no trace.
+  var game = Game(2, 3)
+  screen = game.press(each("ssdww", "ssdwwd", "ssdwwa"))
+  expect screen.contains("Solved!") and not screen.contains("Pieces 7/7")
+  expect game.press("\r").contains("Level 3 of 8, seed 3")
+}
+
+test "a tunnel with pieces to spare is accepted on the last level" {
+  var game = Game(8, 4)
+  expect game.press("wwwaaassdsddssawwdwwaw").contains("Pieces 22/24")
+  expect game.press("\r").contains("Level 8 of 8, seed 5")
+}
+
+test "a spare piece can spoil a solved tunnel, and then Enter does nothing" {
+  var game = Game(2, 3)
+  spoiled = game.press("ssdwwas")
+  expect spoiled.contains("Pieces 7/7") and not spoiled.contains("Solved!")
+  expect game.press("\r") == spoiled
+  expect game.press("u\r").contains("Level 3 of 8, seed 3")
+}
+
+test "the seed after the largest is 0" {
+  var game = Game(8, u32.max_value())
+  _ = game.solve()
+  expect game.press(each("\r", "n")).contains("Level 8 of 8, seed 0")
 }
 
 test "n gives another trench of the same level, with no pieces laid" {
