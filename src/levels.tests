@@ -13,6 +13,23 @@ test "every trench follows its level's plan, and its trail solves it" (level: Le
   expect solved.is_accepted() and solved.tunnel == trench.trail()
 }
 
+// Counts the times that the mole entered a square that it had been in before.
+fn crossings(trench: Trench) -> Int {
+  var wall = trench.undisturbed, seen = Set.of([trench.undisturbed.mole])
+  for direction in trench.journey {
+    wall = wall.step(direction) else panic("the journey is legal")
+    seen.add(wall.mole)
+  }
+
+  trench.journey.size + 1 - seen.size
+}
+
+test "moles cross their own tunnels from the fourth level on, and never before it" {
+  level = each(1..=last_level)
+  trenches = List.filled_by(20, seed => make_trench(level, u32(seed)))
+  expect trenches.any(trench => crossings(trench) > 0) == (level >= 4)
+}
+
 test "a seed repeats its trench, and other seeds give other trenches" {
   level = each(1..=last_level)
   expect make_trench(level, 7) == make_trench(level, 7)

@@ -19,6 +19,18 @@ pub spec fn has_same_contents(after: Wall, before: Wall) -> Bool {
     }
 }
 
+// How many columns to the right, and how many rows down, a route ends from where it started.
+pub spec fn offset(route: [Direction]) -> (Int, Int) {
+  (route.sum(direction => direction.across), route.sum(direction => direction.downward))
+}
+
+// True if a route never comes back to a square, not even to its first.
+pub spec fn never_crosses(route: [Direction]) -> Bool {
+  every later in 0..=route.size {
+    every earlier in 0..later { offset(route[..earlier]) != offset(route[..later]) }
+  }
+}
+
 // Returns the wall after the mole has taken this route, or none if the route is blocked.
 pub fn follow(wall: Wall, route: [Direction]) -> Wall? {
   claim result == followed(wall, route)

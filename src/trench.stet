@@ -19,6 +19,9 @@ pub fn Trench.dig(undisturbed: Wall, journey: [Direction]) -> Trench? {
     == (undisturbed.is_in_order()
       and followed(undisturbed, journey) is some(after)
       and not after.is_in_order())
+  claim if result is some(trench) {
+    trench.undisturbed == undisturbed and trench.journey == journey
+  }
 
   muddled = try follow(undisturbed, journey)
   if not undisturbed.is_in_order() or muddled.is_in_order() { return none }

@@ -83,7 +83,7 @@ pub fn Wall.at(self, place: Place) -> Square? {
 
 // Returns how many rows lower a square's find belongs, which is negative if it belongs higher up.
 // A square with no find gives 0.
-pub fn Square.rows_from_home(self, row: Int) -> Int {
+pub fn Square.rows_from_home(self, row: Size) -> Int {
   if self is :find(layer) { Int(layer) - row } else { 0 }
 }
 
