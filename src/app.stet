@@ -2,7 +2,7 @@
 // screen.
 import ./attempt { Attempt, Outcome, is_move, outcome_of, restores_layers }
 import ./levels { Level, last_level, make_trench }
-import ./route { followed }
+import ./route { followed, has_same_contents }
 import ./wall { Direction, Wall }
 
 pub type App {
@@ -16,12 +16,14 @@ pub type App {
   // How many steps of the mole's own trail have been given away.
   pub readonly hints: Size = 0,
 }
+  // However the player got here, the trench is the one that the screen's level and seed give.
+  claim @attempt.trench == make_trench(@level, @seed)
   claim @hints <= @attempt.trench.limit()
   claim if @replayed is some(pieces) { pieces < @attempt.tunnel.size }
 
 pub fn App.new(level: Level, seed: u32) -> App {
-  claim result.level == level and result.seed == seed
-  claim result.attempt.trench == make_trench(level, seed) and result.attempt.tunnel.is_empty()
+  claim never panics
+  claim result.level == level and result.seed == seed and result.attempt.tunnel.is_empty()
   claim result.outcome is none and result.replayed is none and result.hints == 0
   claim not result.attempt.is_accepted()
 
@@ -75,29 +77,50 @@ pub fn App.clear(edit self) {
 
 // A hint leaves the tunnel alone, since that may be on its way to another solution.
 pub fn App.give_hint(edit self) {
+  claim never panics
+  claim self == App { ..old self, hints: min(old @hints + 1, @attempt.trench.limit()) }
+
   if @hints < @attempt.trench.limit() { @hints += 1 }
 }
 
 // Undoes the tunnel again from its start, a piece at a time, or cuts that short.
 pub fn App.toggle_replay(edit self) {
+  claim never panics
+  claim self == App { ..old self, replayed: @replayed }
+  claim if old @replayed is not none or @attempt.tunnel.is_empty() {
+    @replayed is none
+  } else {
+    @replayed == 0
+  }
+
   @replayed = if @replayed is none and not @attempt.tunnel.is_empty() { 0 } else { none }
 }
 
 pub fn App.continue_replay(edit self) {
+  claim never panics
+  claim self == App { ..old self, replayed: @replayed }
+
+  // Each beat undoes one more piece, until the whole tunnel is undone.
+  claim @undone_pieces() == min((old self).undone_pieces() + 1, @attempt.tunnel.size)
+
   pieces = @replayed else return
   @replayed = if pieces + 1 < @attempt.tunnel.size { pieces + 1 } else { none }
 }
 
+spec fn App.undone_pieces(self) -> Int { @replayed else @attempt.tunnel.size }
+
 // The wall that the second view shows.
 pub fn App.second_view(self) -> Wall {
-  claim followed(@attempt.trench.muddled, @attempt.tunnel[..(@replayed else @attempt.tunnel.size)])
-    == result
+  claim never panics
+  claim followed(@attempt.trench.muddled, @attempt.tunnel[..@undone_pieces()]) == result
+  claim has_same_contents(result, @attempt.trench.muddled)
 
   if @replayed is some(pieces) { @attempt.partly_undone(pieces) } else { @attempt.undone() }
 }
 
 // Swaps this trench for another of the same level.
 pub fn App.replace_trench(edit self) {
+  claim never panics
   claim self == App.new(old @level, old @seed +% 1)
 
   self = App.new(@level, @seed +% 1)
@@ -105,6 +128,8 @@ pub fn App.replace_trench(edit self) {
 
 // Moves on from a solved trench. After the last level there are more of the same.
 pub fn App.advance(edit self) {
+  claim never panics
+
   // It goes on exactly when the tunnel restores the layers, however many pieces are left over.
   claim self
     == if not restores_layers((old @attempt).trench, (old @attempt).tunnel) {

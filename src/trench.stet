@@ -1,7 +1,7 @@
 // A puzzle: a muddled wall, and the journey that muddled it. `Trench.dig` is the only way to make
 // one.
 import ./route { follow, followed, retrace, retracing_undoes_a_journey }
-import ./wall { Direction, Wall }
+import ./wall { Direction, Wall, opposite }
 
 pub type Trench {
   pub readonly undisturbed: Wall,
@@ -37,6 +37,9 @@ pub fn Trench.limit(self) -> Size {
 
 // The way that the mole really went, as a tunnel that starts where it's sleeping.
 pub fn Trench.trail(self) -> List<Direction> {
+  claim result.size == @journey.size
+  claim every i in 0..result.size { result[i] == opposite(@journey[@journey.size - 1 - i]) }
+
   // So every trench can be solved.
   claim result.size <= @limit()
   claim followed(@muddled, result) is some(undone) and undone.is_in_order()
