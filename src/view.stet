@@ -5,7 +5,7 @@ import ./app { App }
 import ./attempt { Attempt }
 import ./levels { Level, last_level, mole_may_cross }
 import ./picture { picture_columns, picture_rows }
-import ./wall { Direction, Layer, Wall, opposite, width }
+import ./wall { Direction, Layer, opposite }
 
 // The layers' names stand between the two views.
 const gutter_columns = 10
@@ -104,21 +104,12 @@ fn both_views(edit frame: Frame, app: App) {
   frame.put_frame(second_view_column, 1, picture.paint(undone, []))
   for row, layer in Layer.all[..undone.depth] {
     name = layer.title.pad_end(gutter_columns - 3)
-    (mark, style) = if is_restored(undone, layer) { ("✓", good) } else { ("✗", warning) }
+    (mark, style) = if undone.is_restored(layer) { ("✓", good) } else { ("✗", warning) }
     frame.put_row(picture_columns + 1, 1 + picture.layer_row(row), [
       Run { text: "{name} " },
       Run { text: mark, style },
     ])
   }
-}
-
-// True if a layer has all of its own finds, and no others.
-fn is_restored(undone: Wall, layer: Layer) -> Bool {
-  for i, square in undone.squares {
-    if square is :find(home) and (home == layer) != (i / width == Int(layer)) { return false }
-  }
-
-  true
 }
 
 fn pieces(app: App) {

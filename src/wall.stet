@@ -36,11 +36,23 @@ pub table opposite(direction: Direction) -> Direction {
 }
 
 pub fn Place.next(self, direction: Direction) -> Place {
+  claim (result.column - @column, result.row - @row) == match direction {
+    :up => (0, -1)
+    :down => (0, 1)
+    :left => (-1, 0)
+    :right => (1, 0)
+  }
+
   Place { column: @column + direction.across, row: @row + direction.downward }
 }
 
 // Lists the places in a wall of this depth.
 pub fn places(depth: Depth) -> List<Place> {
+  claim result.size == depth * width
+  claim every i, place in result {
+    0 <= place.column < width and place.row * width + place.column == i
+  }
+
   List.filled_by(depth * width, i => Place { column: i8(i % width), row: i8(i / width) })
 }
 
@@ -62,6 +74,9 @@ pub type Wall {
 pub fn Wall.undisturbed(depth: Depth, stones: [Place], entrance: Column) -> Wall {
   claim result.is_in_order()
   claim result.depth == depth and result.mole == Place { column: i8(entrance), row: 0 }
+  claim every i, place in places(depth) {
+    (result.squares[i] is :stone) == (stones.has(place) and place != result.mole)
+  }
 
   squares = List.filled_by(depth * width, i => {
     if i == entrance {
@@ -78,12 +93,21 @@ pub fn Wall.undisturbed(depth: Depth, stones: [Place], entrance: Column) -> Wall
 
 // Returns none outside the wall.
 pub fn Wall.at(self, place: Place) -> Square? {
+  claim (result is not none) == places(@depth).has(place)
+  claim if result is some(square) { square == @squares[place.row * width + place.column] }
+
+  prove if 0 <= place.column < width and 0 <= place.row < @depth {
+    places(@depth)[place.index()] == place
+  }
+
   if 0 <= place.column < width and 0 <= place.row < @depth { @squares[place.index()] } else { none }
 }
 
 // Returns how many rows lower a square's find belongs, which is negative if it belongs higher up.
 // A square with no find gives 0.
 pub fn Square.rows_from_home(self, row: Size) -> Int {
+  claim if self is :find(layer) { Layer.all[row + result] == layer } else { result == 0 }
+
   if self is :find(layer) { Int(layer) - row } else { 0 }
 }
 
@@ -98,6 +122,31 @@ pub fn Wall.is_in_order(self) -> Bool {
   }
 
   true
+}
+
+// True if a layer has all of its own finds, and no others.
+pub fn Wall.is_restored(self, layer: Layer) -> Bool {
+  claim result == every i in 0..@squares.size {
+    if @squares[i] is :find(home) {
+      (home == layer) == (Int(layer) * width <= i < (Int(layer) + 1) * width)
+    }
+  }
+
+  for i, square in @squares {
+    if square is :find(home) and (home == layer) != (i / width == Int(layer)) { return false }
+  }
+
+  true
+}
+
+// So a player never sees a ✓ on every layer of an unsolved trench, or a ✗ on a solved one.
+pub proof fn marks_agree_with_the_verdict(wall: Wall) {
+  claim wall.is_in_order() == every row in 0..wall.depth { wall.is_restored(Layer.all[row]) }
+
+  // A misplaced find spoils the layer that it's lying in.
+  prove every i, square in wall.squares {
+    if wall.is_restored(Layer.all[i / width]) { square.rows_from_home(i / width) == 0 }
+  }
 }
 
 // Moves the mole one square, and kicks the find that was there into the square that it has left.
