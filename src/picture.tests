@@ -1,0 +1,117 @@
+import ./attempt { Attempt }
+import ./levels { Level, make_trench }
+import ./sketch { steps }
+
+// The mole is in the middle, with room on every side.
+fn open_wall() -> Wall {
+  wall = Wall.undisturbed(3, [Place { column: 6, row: 2 }], 3)
+  wall.step(:down) else panic("the step is legal")
+}
+
+// Leaves out the grass, and shows the seams as spaces so that the tunnel stands out.
+fn drawing(wall: Wall, tunnel: Str) -> List<Text> {
+  text = paint(wall, steps(tunnel)).text().replace("▄", " ").replace("▀", " ")
+  text.lines()[1..].map(line => copy line.trim_end())
+}
+
+test "a piece joins the square that it starts from to the next, in each direction" {
+  expect drawing(open_wall(), "ldrrruul") == [
+    "",
+    "  ☼    ☼    ☼   ↓Ω↓ [ ☼━]━━☼    ☼",
+    "                           ┃",
+    "  Ω    Ω    Ω━━━o.o   Ω    Ω    Ω",
+    "            ┃              ┃",
+    "  †    †    †━━━━†━━━━†━━━━†   ▟█▙",
+    "",
+  ]
+}
+
+test "a find has arrows just when it's misplaced, and they point toward its own layer" {
+  (home, symbol) = each((0, "☼"), (1, "Ω"), (2, "†"), (3, "¤"), (4, "◆"), (5, "@"))
+  row = each(0..6)
+  var frame = Frame.new((5, 14))
+  paint_square(
+    edit frame,
+    Place { column: 0, row: i8(row) },
+    :find(Layer.all[home]),
+    each(false, true),
+  )
+  arrow = if row < home { "↓" } else if row > home { "↑" } else { "" }
+  expect frame.text().trim() == "{arrow}{symbol}{arrow}"
+}
+
+data Cell { char: Char, style: Style }
+
+// Gives the cells of a frame, row by row. All that a picture has is one cell wide.
+fn cells(frame: Frame) -> List<List<Cell>> {
+  frame.runs().map(runs => {
+    runs.flat_map(run => run.text.char_list().map(char => Cell { char, style: run.style }))
+  })
+}
+
+// Lists the column and row of each cell that has one of these characters.
+fn cells_with(drawn: [List<Cell>], chars: [Char]) -> Set<(Int, Int)> {
+  var found = Set<(Int, Int)>()
+  for y, row in drawn {
+    for x, cell in row {
+      if chars.has(cell.char) { found.add((x, y)) }
+    }
+  }
+
+  found
+}
+
+test "any tunnel is drawn where it goes, and nowhere else" (
+  level: Level,
+  seed: u32,
+  moves: List<Direction>,
+  follows_mole: Bool,  // Its tunnels are longer than random ones.
+) {
+  trench = make_trench(level, seed)
+  attempt = Attempt.of(trench, if follows_mole { trench.trail() } else { moves })
+  wall = trench.muddled
+  drawn = cells(paint(wall, attempt.tunnel))
+
+  // Walk the tunnel in the picture's own cells, where squares are five across and two down.
+  var x = 2 + 5 * Int(wall.mole.column), y = 2 + 2 * Int(wall.mole.row)
+  var passed = Set.of([(x, y)]), shafts = Set<(Int, Int)>(), gaps = Set<(Int, Int)>()
+  for piece in attempt.tunnel {
+    (across, down) = match piece {
+      :up => (0, -1)
+      :down => (0, 1)
+      :left => (-1, 0)
+      :right => (1, 0)
+    }
+
+    if down != 0 {
+      shafts.add((x, y + down))
+    } else {
+      gaps.extend([(x + 2 * across, y), (x + 3 * across, y)])
+    }
+
+    x += 5 * across
+    y += 2 * down
+    passed.add((x, y))
+  }
+
+  brackets = if attempt.tunnel.is_empty() {
+    Set<(Int, Int)>()
+  } else {
+    Set.of([(x - 2, y), (x + 2, y)])
+  }
+
+  expect cells_with(drawn, ['[', ']']) == brackets
+  expect cells_with(drawn, ['┃']) == shafts
+
+  // A piece also runs up to a find that has no arrows, so only the cells between squares count.
+  between = cells_with(drawn, ['━']).filter(((column, _)) => column % 5 is 0 | 4)
+  expect between == gaps.difference(brackets)
+
+  // A find that's at home, and so has no color of its own behind it, is dark just in the tunnel.
+  for i, square in wall.squares {
+    if square == :find(Layer.all[i / width]) {
+      (column, row) = (2 + 5 * (i % width), 2 + 2 * (i / width))
+      expect (drawn[row][column].style.background == dark) == passed.has((column, row))
+    }
+  }
+}
