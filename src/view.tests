@@ -1,4 +1,5 @@
 // A Session runs the view with no terminal.
+import ./model { Model, has_tick }
 
 const up = "\x1b[A"
 const down = "\x1b[B"
@@ -232,4 +233,134 @@ test "no keys add or lose a find on the screen" (level: Level, choices: List<u8>
       expect screen.contains("Solved!") == not screen.contains("✗")
     }
   }
+}
+
+// Reads the squares of the view that starts at this column, as a sketch.
+fn read_wall(screen: Str, first_column: Int) -> Text {
+  rows = layer_rows(screen).map(row => {
+    chars = row.char_list()
+    List
+      .filled_by(7, column => match chars[first_column + 5 * column + 2] {
+        '█' => "#"
+        '.' => "m"
+        symbol => "{"☼Ω†¤◆@".char_list().find(symbol) else panic("it isn't a find")}"
+      })
+      .join("")
+  })
+
+  rows.join(" ")
+}
+
+// Reads the arrows in the line that has this label, as the keys that lay them.
+fn read_route(screen: Str, label: Str) -> Text {
+  line = screen.lines().first_where(each => each.starts_with(label)) else return ""
+  line.char_list()
+    .filter_map(char => "↑←↓→".char_list().find(char))
+    .map(i => "wasd"[i..=i])
+    .join("")
+}
+
+fn expect_screen(screen: Str, model: Model) {
+  expect screen.contains("Level {model.level} of 8, seed {model.seed}\n")
+  expect read_wall(screen, 0) == model.found
+  expect read_wall(screen, 45) == model.second_view()
+  for row, line in layer_rows(screen) {
+    expect line.contains("✓") == has_tick(model.second_view(), row)
+    expect line.contains(Layer.all[row].title)
+  }
+
+  expect screen.contains(
+    if model.replayed is some(done) {
+      "Undoing your tunnel: {done} of {model.tunnel.size}\n"
+    } else {
+      "With your tunnel undone"
+    }
+  )
+
+  expect screen.contains("Pieces {model.tunnel.size}/{model.trail.size} ")
+  expect read_route(screen, "Pieces") == model.tunnel
+  expect read_route(screen, "Paw prints") == model.trail[..model.hints]
+
+  is_solved = model.is_solved_by(model.tunnel)
+  expect screen.contains("Solved!") == is_solved
+  for refusal in ["The trench ends there.", "A stone is in the way."] {
+    expect screen.contains(refusal) == (model.refusal == refusal and not is_solved)
+  }
+
+  expect screen.contains("out of pieces")
+    == (model.tunnel.size == model.trail.size and model.refusal == "" and not is_solved)
+}
+
+// Types these keys into both the game and the model, and compares the two.
+fn Game.press_with(edit self, edit model: Model, keys: Str) {
+  for key in keys.bytes { model.press(key) }
+  expect_screen(@press(keys), model)
+}
+
+// Random keys would hardly ever solve a trench, so `solve` lays as little of the trail as works.
+type Action =
+  | lay(Direction)
+  | lift
+  | clear
+  | replay
+  | beat
+  | hint
+  | enter
+  | replace
+  | solve
+  | shrink
+
+type Actions = List<Action> where it.size <= 40
+
+test "the screen agrees with a plain model, whatever the player does" (
+  level: Level,
+  seed: u32,
+  actions: Actions,
+) {
+  var game = Game(level, seed), model = Model(level, seed)
+  game.press_with(edit model, "")
+  for action in actions {
+    keys: Text = match action {
+      :lay(direction) => copy "wsad"[Int(direction)..=Int(direction)]
+      :lift => "u"
+      :clear => "c"
+      :replay => " "
+      :hint => "h"
+      :enter => "\r"
+      :replace => "n"
+      :solve => {
+        var pieces = 1
+        while not model.is_solved_by(model.trail[..pieces]) { pieces += 1 }
+        "c{model.trail[..pieces]}"
+      }
+      :beat => {
+        game.session.advance(replay_beat)
+        model.pass_a_beat()
+        ""
+      }
+      :shrink => {
+        game.session.resize((40, 10))
+        expect game.press("").contains("Make the terminal")
+        game.session.resize((80, 24))
+        ""
+      }
+    }
+
+    game.press_with(edit model, keys)
+  }
+}
+
+test "every key does as the model says in a solved trench, with or without pieces to spare" {
+  (level, seed, tunnel) = each((1, 1, "awdw"), (2, 3, "ssdww"), (8, 4, "wwwaaassdsddssawwdwwaw"))
+  var game = Game(level, u32(seed)), model = Model(level, u32(seed))
+  game.press_with(edit model, "{tunnel}{each("", " ", "h")}")
+  expect model.is_solved_by(model.tunnel)
+  game.press_with(edit model, each("w", "a", "s", "d", "u", "c", " ", "h", "n", "\r"))
+  game.press_with(edit model, "\r")
+}
+
+test "of all the tunnels that four keys lay, Enter takes just those that restore the layers" {
+  var game = Game(), model = Model(1, 1)
+  for _ in 0..4 { game.press_with(edit model, each("w", "a", "s", "d")) }
+  game.press_with(edit model, "\r")
 }

@@ -1,0 +1,100 @@
+// A plain version of the game, written from SPEC.md and NOTES.md, for the screen to be compared
+// with. It takes each trench from the real code, but works out all that happens in it by itself.
+import ./levels { make_trench }
+import ./sketch { sketch }
+
+// A wall is a sketch, and a route is the keys that lay it.
+pub data Model {
+  level: Int,
+  seed: u32,
+  found: Text,
+  trail: Text,
+  tunnel: Text = "",
+  hints: Int = 0,
+  replayed: Int? = none,
+  refusal: Text = "",
+}
+
+pub fn Model.new(level: Int, seed: u32) -> Model {
+  trench = make_trench(level, seed)
+  keys_back = trench.journey.reversed().map(step => match step {
+    :up => "s"
+    :down => "w"
+    :left => "d"
+    :right => "a"
+  })
+
+  Model { level, seed, found: sketch(trench.muddled), trail: keys_back.join("") }
+}
+
+// In a sketch, a row and its space take eight bytes.
+table stride(key: u8) -> Int {
+  'w'  => -8
+  's'  => 8
+  'a'  => -1
+  'd'  => 1
+  else => 0
+}
+
+pub fn Model.undone(self, route: Str) -> Text {
+  var squares = copy @found.bytes
+  for key in route.bytes {
+    mole = squares.find('m') else panic("there's a mole")
+    squares.swap(mole, mole + stride(key))
+  }
+
+  squares.into_text() else panic("a sketch is ASCII")
+}
+
+pub fn Model.second_view(self) -> Text { @undone(@tunnel[..(@replayed else @tunnel.size)]) }
+
+pub fn has_tick(wall: Str, row: Int) -> Bool {
+  own = wall[8 * row..8 * row + 7]
+  own.count("{row}") == wall.count("{row}")
+    and own.count("{row}") == own.bytes.count(c => c.is_digit())
+}
+
+pub fn Model.is_solved_by(self, route: Str) -> Bool {
+  for i, square in @undone(route).bytes {
+    if square.to_digit(10) is some(layer) and Int(layer) != i / 8 { return false }
+  }
+
+  true
+}
+
+fn Model.lay(edit self, key: u8) {
+  if @tunnel.bytes.last() is some(last) and stride(last) == -stride(key) {
+    _ = @tunnel.pop()
+    return
+  }
+
+  wall = @undone(@tunnel)
+  mole = wall.find('m') else panic("there's a mole")
+  match wall.get(mole + stride(key)) {
+    none | some(' ') => @refusal = "The trench ends there."
+    some('#') => @refusal = "A stone is in the way."
+    else => if @tunnel.size < @trail.size { @tunnel.add("{Char(key)}") }
+  }
+}
+
+pub fn Model.press(edit self, key: u8) {
+  if "wasduc".has(key) { (@replayed, @refusal) = (none, "") }
+  match key {
+    'w' | 'a' | 's' | 'd' => @lay(key)
+    'u' => _ = @tunnel.pop()
+    'c' => @tunnel = ""
+    ' ' => @replayed = if @replayed is none and @tunnel != "" { 0 } else { none }
+    'h' => @hints = min(@hints + 1, @trail.size)
+    'n' => self = Model(@level, @seed +% 1)
+    '\r' if @is_solved_by(@tunnel) => {
+      self = if @level < 8 { Model(@level + 1, @seed) } else { Model(8, @seed +% 1) }
+    }
+    else => {}
+  }
+}
+
+pub fn Model.pass_a_beat(edit self) {
+  if @replayed is some(done) {
+    @replayed = if done + 1 == @tunnel.size { none } else { done + 1 }
+  }
+}
