@@ -115,3 +115,22 @@ test "any tunnel is drawn where it goes, and nowhere else" (
     }
   }
 }
+
+test "every find stands out from what's behind it" {
+  var frame = Frame.new((5, 14))
+  row = each(0..6)
+  paint_square(
+    edit frame,
+    Place { column: 0, row: i8(row) },
+    :find(each(Layer.all)),
+    each(false, true),
+  )
+  style = cells(frame)[2 + 2 * row][2].style
+  expect style.color != style.background
+}
+
+test "every layer has earth of its own color" {
+  drawn = cells(paint(Wall.undisturbed(6, [], 3), []))
+  earths = List.filled_by(6, row => drawn[2 + 2 * row][0].style.background)
+  expect earths.all(earth => earths.count(other => other == earth) == 1)
+}

@@ -163,6 +163,13 @@ test "Space undoes the tunnel again, a piece at a time" {
   expect screen == screen_after("awdw")
 }
 
+test "a replay takes about half a second for each piece" {
+  var game = Game()
+  _ = game.press("awdw ")
+  expect game.wait(400ms).contains("Undoing your tunnel: 0 of 4")
+  expect game.wait(100ms).contains("Undoing your tunnel: 1 of 4")
+}
+
 test "changing the tunnel or pressing Space again ends a replay" {
   key = each("d", "s", "u", "c", "n")
   expect screen_after("aw {key}") == screen_after("aw{key}")
@@ -197,6 +204,15 @@ test "a terminal that's too small says so, and the game carries on when it's lar
   expect game.press("").trim() == "Make the terminal at least 80 by 18, or press q to quit."
   game.session.resize((80, 24))
   expect game.press("") == screen_after("aw")
+}
+
+test "q quits whatever is going on, even if the terminal is too small" {
+  var game = Game()
+  game.session.resize(each((80, 24), (40, 10)))
+  _ = game.press(each("", "aw", "aw ", "h", "awdw", "awdw\r", "n", "awuc"))
+  expect not game.session.has_quit()
+  _ = game.press("q")
+  expect game.session.has_quit()
 }
 
 test "a screen of any size shows all of the page or none of it" (
@@ -291,10 +307,20 @@ fn expect_screen(screen: Str, model: Model) {
     == (model.tunnel.size == model.trail.size and model.refusal == "" and not is_solved)
 }
 
+// The first view is the picture of the whole tunnel, even during a replay.
+fn expect_tunnel(screen: Str, attempt: Attempt) {
+  shown = screen.lines()[3..]
+  for i, line in picture.paint(attempt.trench.muddled, attempt.tunnel).text().lines() {
+    expect shown[i].starts_with(line)
+  }
+}
+
 // Types these keys into both the game and the model, and compares the two.
 fn Game.press_with(edit self, edit model: Model, keys: Str) {
   for key in keys.bytes { model.press(key) }
-  expect_screen(@press(keys), model)
+  screen = @press(keys)
+  expect_screen(screen, model)
+  expect_tunnel(screen, @app.attempt)
 }
 
 // Random keys would hardly ever solve a trench, so `solve` lays as little of the trail as works.

@@ -17,8 +17,8 @@ test "there are no squares outside the wall" {
 }
 
 test "older layers lie deeper" {
-  expect Layer.all.map(layer => layer.title).join(", ")
-    == "Modern, Tudor, Viking, Roman, Ice Age, Fossil"
+  expect Layer.all.map(layer => "{layer.title} {layer.find}").join(", ")
+    == "Modern bottle cap, Tudor horseshoe, Viking sword, Roman coin, Ice Age flint, Fossil ammonite"
 }
 
 test "a layer isn't restored while it has a stranger, or lacks a find of its own" {
