@@ -41,3 +41,17 @@ test "a trench has a clue for at least every third piece" {
   trench = make_trench(each(1..=last_level), u32(each(0..10)))
   expect muddle(trench.muddled) * 3 >= trench.limit()
 }
+
+// Players pass seeds on, so a change to the plans or to how journeys are drawn has to be meant.
+test "a level and a seed give the trench that they always have" {
+  expect List.filled_by(last_level, i => sketch(make_trench(i + 1, 5).muddled)) == [
+    "1#00000 2m1111# 2122222",
+    "#0#0101 111#20m 2222212",
+    "100#000 2#1211# 2313#22 332m333",
+    "10m0000 211011# 31#2222 32#33#3",
+    "110000# 2011111 3m#2222 324##33 #434444",
+    "10100#0 0221111 1232232 ##32#43 444#4m4",
+    "#10m0#0 2111011 2322221 3343332 ##54434 5#5545#",
+    "#10000# 1211#1m 2322221 4333243 5##3#53 5554#54",
+  ]
+}

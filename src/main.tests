@@ -21,7 +21,7 @@ test "q quits, and the terminal is put back" {
 test "Ctrl-C isn't a success" {
   run_as_written()
   Stdin.after(1s, "\x03")
-  expect main() == 130
+  expect main() == 130 and Terminal.mode is :normal
 }
 
 test "the terminal is put back after SIGTERM" {
@@ -41,6 +41,14 @@ test "a level and a seed choose the trench" {
   Env.arguments = ["--level", "8", "--seed", "4294967295"]
   Stdin.after(1s, "q")
   expect main() == 0 and Stdout.out.contains("Level 8 of 8, seed 4294967295")
+}
+
+test "with no options, it starts at level 1 with a random seed" {
+  run_as_written()
+  seed = each(17, 99_999)
+  Random.below.answer_next(seed)
+  Stdin.after(1s, "q")
+  expect main() == 0 and Stdout.out.contains("Level 1 of 8, seed {seed}")
 }
 
 test "a level or a seed that's out of range is refused" {
