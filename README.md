@@ -35,22 +35,50 @@ It needs a UTF-8 terminal of 80 by 24.
 | `q` | Quits |
 
 ## What's proved
-- A step goes to a neighboring square that holds a find, moves that find to the square that was
-  left, and changes no other square.
+The wall:
+- A step goes to the neighboring square in its direction, if that's inside the wall and holds a
+  find. It moves that find to the square that was left, and changes no other square.
 - Undoing a tunnel, or the first part of one, never adds or loses a find, and never moves a stone.
+- A layer counts as restored exactly when it has all of its own finds and no others, and a wall is
+  in order exactly when every layer is restored.
+
+The trenches:
 - Every trench was made by a journey of such steps from a wall that was in order, and doesn't start
-  out solved. Journeys are drawn at random, and each is checked for this before it's used.
-- Retracing the mole's journey restores the layers, within the limit.
-- A tunnel is accepted exactly when it's within the limit and restores every layer. Any such tunnel
-  can be laid a piece at a time, and is then accepted.
+  out solved. Journeys are drawn at random, and each is checked for this at run time before it's used.
+- A trench has the depth and the length that are planned for its level. On levels 1 to 3, the mole
+  never comes back to a square that it has been in.
+- The trail that hints are taken from is the mole's journey backward. It restores the layers, within
+  the limit.
+
+The game:
+- A move straight back lifts the last piece. Any other lays one, unless a stone, the edge or the
+  limit is in the way, and then it leaves the tunnel alone and gives that reason. This holds in a
+  solved trench too.
+- Lifting takes up just the last piece, and clearing takes them all. Laying, lifting and clearing
+  end a replay, and keep the trench and the hints.
+- A tunnel is accepted exactly when it's within the limit and restores every layer. Whatever you've
+  done before, you can clear your tunnel, lay any such one a piece at a time, and go on.
+- Going on from an accepted tunnel starts the next level with the same seed, or after the last level,
+  the next seed, however many pieces are left over. From any other tunnel it changes nothing.
+- The trench is always the one that the game's level and seed give. Asking for another keeps the
+  level, and takes the next seed.
 - The wall that's worked out for the second view is the muddled one with your tunnel undone, or in a
-  replay, with the pieces so far undone.
+  replay, with the pieces so far undone. Each beat of a replay undoes one more.
+- Hints and replays change nothing else, and there are never more hints than steps.
+- None of these actions panics, and nor does making a trench.
+
+The proofs stop at the game's state, in app.stet. They say nothing of the keys or the screen, and
+those about a new trench assume that making it finishes.
 
 ## What's only tested
-- Looking a square up by its column and row, which the proofs share with the code.
-- That making a trench finishes, and gives the level's depth, stones and length, with enough clues.
-- All that's drawn, including the hints, the messages and each layer's ✓.
-- The keys, the options, moving between levels, and putting the terminal back.
+- That each key does its action, and that the screen shows the result: both views, each layer's ✓,
+  the pieces, the hints, and whether it's solved or a piece was refused. Generated games compare
+  these with a plain model after every action.
+- Where each piece, bracket and arrow is drawn, the colors, and the other messages, including the
+  warning that a mole may have crossed its tunnel.
+- That making a trench finishes, with the level's number of stones and enough clues, and that the
+  mole never turns straight back, so that following the hints lays every piece.
+- The options, the pace of a replay, small terminals, quitting and putting the terminal back.
 
 ## The code
 | In src/ | What it has |
@@ -61,4 +89,4 @@ It needs a UTF-8 terminal of 80 by 24.
 | app.stet | The state of a game: its level, hints and replay |
 | picture.stet, view.stet, main.stet | The picture of a wall, the screen and its keys, and starting up |
 
-test/run.stet plays all eight levels on the built program.
+src/model.tests is the plain model, and test/run.stet plays all eight levels on the built program.
