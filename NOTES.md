@@ -24,7 +24,7 @@
 - A solved tunnel can still be changed, and Enter only goes on while it's solved.
 - Enter keeps the seed for the next level. `n`, or Enter after the last level, adds one to the seed.
 - Hints cost nothing and never change the tunnel. They last until the trench is left.
-- A key that changes the tunnel ends a replay, even if its move is refused. So does Space.
+- Any key that lays or lifts pieces ends a replay, even if its move is refused. So does Space.
 - If the terminal is too small for the trench, it asks for a larger one, and the game is kept. The
   keys still work meanwhile.
 - Nothing is saved between runs.
