@@ -1,3 +1,5 @@
+import colors { ColorSupport }
+import extra/tui
 import ./attempt { Attempt }
 import ./levels { Level, make_trench }
 import ./sketch { steps }
@@ -47,6 +49,13 @@ fn cells(frame: Frame) -> List<List<Cell>> {
   frame.runs().map(runs => {
     runs.flat_map(run => run.text.char_list().map(char => Cell { char, style: run.style }))
   })
+}
+
+// Gives the cells as a terminal with this palette shows them, where two colors may become one.
+fn cells_on_terminal(frame: Frame, palette: ColorSupport) -> List<List<Cell>> {
+  var terminal = tui.Pane.new(80, 24, 0)
+  for runs in frame.runs() { _ = terminal.push("{tui.format_runs(runs, palette)}\r\n") }
+  cells(terminal.frame(0))
 }
 
 // Lists the column and row of each cell that has one of these characters.
@@ -133,4 +142,10 @@ test "every layer has earth of its own color" {
   drawn = cells(paint(Wall.undisturbed(6, [], 3), []))
   earths = List.filled_by(6, row => drawn[2 + 2 * row][0].style.background)
   expect earths.all(earth => earths.count(other => other == earth) == 1)
+}
+
+test "a stone in the Viking layer can be seen on a terminal with 16 colors" {
+  stone = cells_on_terminal(paint(open_wall(), []), :ansi16)[6][32]
+  expect stone.char == '█'
+  expect stone.style.color != stone.style.background
 }
