@@ -125,17 +125,34 @@ test "any tunnel is drawn where it goes, and nowhere else" (
   }
 }
 
-test "every find stands out from what's behind it" {
+const color_palettes: List<ColorSupport> = [:ansi16, :ansi256, :true_color]
+
+// Lists what's drawn in the color of its own background. The half blocks of a seam are just
+// scenery.
+fn invisible_chars(frame: Frame, palette: ColorSupport) -> List<Char> {
+  cells_on_terminal(frame, palette)
+    .flat_map(row => row.filter(cell => cell.style.color == cell.style.background))
+    .map(cell => cell.char)
+    .filter(char => char is not ' ' | '▄')
+}
+
+test "whatever a square holds stands out from what's behind it, on any color terminal" {
+  squares = [Square.stone, Square.mole] + Layer.all.map(layer => Square.find(layer))
   var frame = Frame.new((5, 14))
-  row = each(0..6)
   paint_square(
     edit frame,
-    Place { column: 0, row: i8(row) },
-    :find(each(Layer.all)),
+    Place { column: 0, row: i8(each(0..6)) },
+    each(squares),
     each(false, true),
   )
-  style = cells(frame)[2 + 2 * row][2].style
-  expect style.color != style.background
+  expect not frame.text().is_blank()
+  expect invisible_chars(frame, each(color_palettes)) == []
+}
+
+test "all of a trench and its tunnel can be seen, on any color terminal" (level: Level, seed: u32) {
+  trench = make_trench(level, seed)
+  frame = paint(trench.muddled, trench.trail())
+  for palette in color_palettes { expect invisible_chars(frame, palette) == [] }
 }
 
 test "every layer has earth of its own color" {
