@@ -10,6 +10,7 @@ pub const picture_columns = width * square_columns
 const sky = Color.numbered(153)
 const grass = Color.numbered(64)
 const dark = Color.numbered(233)
+const rock = Color.numbered(250)  // With 16 colors, a darker gray becomes the Viking layer's.
 const burrow = Style { color: :numbered(230), background: dark, bold: true }
 
 data Look { symbol: Str, earth: Color, ink: Color }
@@ -90,7 +91,7 @@ fn paint_square(edit frame: Frame, place: Place, square: Square, is_in_tunnel: B
   (column, row) = center(place)
   ground = if is_in_tunnel { dark } else { look(Layer.all[Int(place.row)]).earth }
   match square {
-    :stone => frame.put(column - 1, row, "▟█▙", Style { color: :numbered(247), background: ground })
+    :stone => frame.put(column - 1, row, "▟█▙", Style { color: rock, background: ground })
     :mole => frame.put(column - 1, row, "o.o", Style { ..burrow, color: :numbered(218) })
     :find(layer) => {
       own = look(layer)
