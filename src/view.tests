@@ -62,6 +62,10 @@ test "Backspace and u lift a piece, and c lifts them all" {
   expect screen_after("awdc") == screen_after("")
 }
 
+test "Backspace lifts a piece on a terminal that sends it as Ctrl-H" {
+  expect screen_after("aw\x08") == screen_after("a")
+}
+
 test "the message says what the last piece did, or why a piece was refused" {
   (keys, text) = each(
     ("", "Lay its tunnel backward, from where it sleeps."),
