@@ -66,6 +66,26 @@ test "Backspace lifts a piece on a terminal that sends it as Ctrl-H" {
   expect screen_after("aw\x08") == screen_after("a")
 }
 
+// Terminals differ in what they send for a key, and so does one terminal in its different modes.
+test "a key does the same, however the terminal sends it" {
+  (sent, meant) = each(
+    (up, "w"),
+    ("\x1bOA", "w"),
+    (down, "s"),
+    ("\x1bOB", "s"),
+    (right, "d"),
+    ("\x1bOC", "d"),
+    (left, "a"),
+    ("\x1bOD", "a"),
+    (backspace, "u"),
+    ("\x08", "u"),
+    ("\x1bOM", "\r"),
+  )
+
+  earlier = each("", "w", "awdw")
+  expect screen_after("{earlier}{sent}") == screen_after("{earlier}{meant}")
+}
+
 test "the message says what the last piece did, or why a piece was refused" {
   (keys, text) = each(
     ("", "Lay its tunnel backward, from where it sleeps."),
