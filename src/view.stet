@@ -60,13 +60,18 @@ fn handle_keys(edit app: App) {
     if ui.is_pressed(keys.key) or ui.is_pressed(:char(keys.letter)) { app.extend(direction) }
   }
 
-  if ui.is_pressed(:backspace) or ui.is_pressed(:char('u')) { app.lift() }
+  if is_backspace_pressed() or ui.is_pressed(:char('u')) { app.lift() }
   if ui.is_pressed(:char('c')) { app.clear() }
   if ui.is_pressed(:char(' ')) { app.toggle_replay() }
   if ui.is_pressed(:char('h')) { app.give_hint() }
   if ui.is_pressed(:enter) { app.advance() }
   if ui.is_pressed(:char('n')) { app.replace_trench() }
   if ui.is_pressed(:char('q')) { ui.quit() }
+}
+
+// Some terminals send Backspace as Ctrl-H.
+fn is_backspace_pressed() -> Bool {
+  ui.is_pressed(:backspace) or ui.is_pressed(:char('h'), mods: :ctrl)
 }
 
 fn page(app: App) {
