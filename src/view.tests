@@ -149,6 +149,13 @@ test "n gives another trench of the same level, with no pieces laid" {
   expect layer_rows(screen) != layer_rows(screen_after(""))
 }
 
+test "n gives another trench even if the next seed gives the same one" {
+  (level, seed) = each((1, 2393), (2, 22_330), (3, 67_493))
+  var game = Game(level, u32(seed))
+  before = layer_rows(game.press(""))
+  expect layer_rows(game.press("n")) != before
+}
+
 fn Game.solve(edit self) -> Text {
   @press(@app.attempt.trench.trail().map(direction => "{control(direction).letter}").join(""))
 }
