@@ -123,6 +123,9 @@ pub fn App.replace_trench(edit self) {
   claim never panics
   claim self == App.new(old @level, old @seed +% 1)
 
+  // The player never gets the wall that they've just left.
+  claim @attempt.trench.muddled != (old @attempt).trench.muddled
+
   self = App.new(@level, @seed +% 1)
 }
 
