@@ -22,7 +22,8 @@
 - Finds from the same layer are alike, so a find may return to any square of its layer.
 - A layer gets its ✓ when it has all of its own finds and no others.
 - A solved tunnel can still be changed, and Enter only goes on while it's solved.
-- Enter keeps the seed for the next level. `n`, or Enter after the last level, adds one to the seed.
+- Enter keeps the seed for the next level. `n`, or Enter after the last level, takes the next seed
+  that gives a different wall. After the largest seed comes 0.
 - Hints cost nothing and never change the tunnel. They last until the trench is left.
 - Any key that lays or lifts pieces ends a replay, even if its move is refused. So does Space.
 - If the terminal is too small for the trench, it asks for a larger one, and the game is kept. The

@@ -59,16 +59,16 @@ The game:
 - A tunnel is accepted exactly when it's within the limit and restores every layer. Whatever you've
   done before, you can clear your tunnel, lay any such one a piece at a time, and go on.
 - Going on from an accepted tunnel starts the next level with the same seed, or after the last level,
-  the next seed, however many pieces are left over. From any other tunnel it changes nothing.
+  another trench, however many pieces are left over. From any other tunnel it changes nothing.
 - The trench is always the one that the game's level and seed give. Asking for another keeps the
-  level, and takes the next seed.
+  level, and takes the next seed that gives a different wall.
 - The wall that's worked out for the second view is the muddled one with your tunnel undone, or in a
   replay, with the pieces so far undone. Each beat of a replay undoes one more.
 - Hints and replays change nothing else, and there are never more hints than steps.
 - None of these actions panics, and nor does making a trench.
 
 The proofs stop at the game's state, in app.stet. They say nothing of the keys or the screen, and
-those about a new trench assume that making it finishes.
+those about a new trench assume that making it, or finding a different one, finishes.
 
 ## What's only tested
 - That each key does its action, and that the screen shows the result: both views, each layer's ✓,

@@ -118,15 +118,36 @@ pub fn App.second_view(self) -> Wall {
   if @replayed is some(pieces) { @attempt.partly_undone(pieces) } else { @attempt.undone() }
 }
 
-// Swaps this trench for another of the same level.
+// A new game of the same level, from the first seed after the old one that gives a different wall.
+spec fn is_next_trench(after: App, before: App) -> Bool {
+  after.level == before.level
+    and after == App.new(after.level, after.seed)
+    and after.attempt.trench.muddled != before.attempt.trench.muddled
+    and every skipped: u32 {
+      if skipped -% before.seed < after.seed -% before.seed {
+        make_trench(before.level, skipped).muddled == before.attempt.trench.muddled
+      }
+    }
+}
+
+// Swaps this trench for another of the same level. The early levels have few enough trenches that
+// the next seed may give this one again.
 pub fn App.replace_trench(edit self) {
   claim never panics
-  claim self == App.new(old @level, old @seed +% 1)
+  claim is_next_trench(self, old self)
 
-  // The player never gets the wall that they've just left.
-  claim @attempt.trench.muddled != (old @attempt).trench.muddled
+  var seed = @seed +% 1
+  while make_trench(@level, seed).muddled == @attempt.trench.muddled {
+    invariant every skipped: u32 {
+      if skipped -% @seed < seed -% @seed {
+        make_trench(@level, skipped).muddled == @attempt.trench.muddled
+      }
+    }
 
-  self = App.new(@level, @seed +% 1)
+    seed +%= 1
+  }
+
+  self = App.new(@level, seed)
 }
 
 // Moves on from a solved trench. After the last level there are more of the same.
@@ -134,14 +155,13 @@ pub fn App.advance(edit self) {
   claim never panics
 
   // It goes on exactly when the tunnel restores the layers, however many pieces are left over.
-  claim self
-    == if not restores_layers((old @attempt).trench, (old @attempt).tunnel) {
-      old self
-    } else if old @level < last_level {
-      App.new(old @level + 1, old @seed)
-    } else {
-      App.new(last_level, old @seed +% 1)
-    }
+  claim if not restores_layers((old @attempt).trench, (old @attempt).tunnel) {
+    self == old self
+  } else if old @level < last_level {
+    self == App.new(old @level + 1, old @seed)
+  } else {
+    is_next_trench(self, old self)
+  }
 
   if not @attempt.is_accepted() { return }
   if @level == last_level { @replace_trench() } else { self = App.new(@level + 1, @seed) }

@@ -77,6 +77,11 @@ fn Model.lay(edit self, key: u8) {
   }
 }
 
+fn Model.deal_another(edit self) {
+  left = copy @found
+  while @found == left { self = Model(@level, @seed +% 1) }
+}
+
 pub fn Model.press(edit self, key: u8) {
   if "wasduc".has(key) { (@replayed, @refusal) = (none, "") }
   match key {
@@ -85,9 +90,9 @@ pub fn Model.press(edit self, key: u8) {
     'c' => @tunnel = ""
     ' ' => @replayed = if @replayed is none and @tunnel != "" { 0 } else { none }
     'h' => @hints = min(@hints + 1, @trail.size)
-    'n' => self = Model(@level, @seed +% 1)
+    'n' => @deal_another()
     '\r' if @is_solved_by(@tunnel) => {
-      self = if @level < 8 { Model(@level + 1, @seed) } else { Model(8, @seed +% 1) }
+      if @level < 8 { self = Model(@level + 1, @seed) } else { @deal_another() }
     }
     else => {}
   }

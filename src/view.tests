@@ -153,7 +153,8 @@ test "n gives another trench even if the next seed gives the same one" {
   (level, seed) = each((1, 2393), (2, 22_330), (3, 67_493))
   var game = Game(level, u32(seed))
   before = layer_rows(game.press(""))
-  expect layer_rows(game.press("n")) != before
+  screen = game.press("n")
+  expect layer_rows(screen) != before and screen.contains("Level {level} of 8, seed {seed + 2}\n")
 }
 
 fn Game.solve(edit self) -> Text {
