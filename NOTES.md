@@ -7,6 +7,8 @@
   is laid backward from the mole.
 - **May a journey cross itself?** "Each time it entered a square" is read as yes, both for the mole
   and for the player.
+- **Should keys work while the terminal is too small to show the trench?** Here they do, so a stray
+  `c` or `n` throws away a tunnel that the player can't see. The alternative is to take only `q`.
 
 ## Rules that must always hold
 1. Undoing a tunnel never adds or loses a find, and never moves a stone.
@@ -24,8 +26,11 @@
 - A solved tunnel can still be changed, and Enter only goes on while it's solved.
 - Enter keeps the seed for the next level. `n`, or Enter after the last level, takes the next seed
   that gives a different wall. After the largest seed comes 0.
+- While a trench is solved, the screen doesn't say why a move was refused.
 - Hints cost nothing and never change the tunnel. They last until the trench is left.
 - Any key that lays or lifts pieces ends a replay, even if its move is refused. So does Space.
 - If the terminal is too small for the trench, it asks for a larger one, and the game is kept. The
   keys still work meanwhile.
+- Letter keys work only in lower case.
+- On a terminal with 16 colors, the Modern and Tudor layers have earth of the same color.
 - Nothing is saved between runs.

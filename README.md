@@ -52,8 +52,8 @@ The trenches:
 
 The game:
 - A move straight back lifts the last piece. Any other lays one, unless a stone, the edge or the
-  limit is in the way, and then it leaves the tunnel alone and gives that reason. This holds in a
-  solved trench too.
+  limit is in the way, and then it leaves the tunnel alone and records that reason. This holds in a
+  solved trench too, though the screen then says only that it's solved.
 - Lifting takes up just the last piece, and clearing takes them all. Laying, lifting and clearing
   end a replay, and keep the trench and the hints.
 - A tunnel is accepted exactly when it's within the limit and restores every layer. Whatever you've
@@ -75,7 +75,8 @@ those about a new trench assume that making it, or finding a different one, fini
   the pieces, the hints, and whether it's solved or a piece was refused. Generated games compare
   these with a plain model after every action.
 - Where each piece, bracket and arrow is drawn, the colors, and the other messages, including the
-  warning that a mole may have crossed its tunnel.
+  warning that a mole may have crossed its tunnel. With 16 colors or more, no find, stone or piece
+  has the color of what's behind it.
 - That making a trench finishes, with the level's number of stones and enough clues, and that the
   mole never turns straight back, so that following the hints lays every piece.
 - The options, the pace of a replay, small terminals, quitting and putting the terminal back.
