@@ -137,15 +137,7 @@ pub fn App.replace_trench(edit self) {
   claim is_next_trench(self, old self)
 
   var seed = @seed +% 1
-  while make_trench(@level, seed).muddled == @attempt.trench.muddled {
-    invariant every skipped: u32 {
-      if skipped -% @seed < seed -% @seed {
-        make_trench(@level, skipped).muddled == @attempt.trench.muddled
-      }
-    }
-
-    seed +%= 1
-  }
+  while make_trench(@level, seed).muddled == @attempt.trench.muddled { seed +%= 1 }
 
   self = App.new(@level, seed)
 }
