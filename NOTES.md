@@ -1,12 +1,6 @@
 # Notes
 
 ## Open questions about the spec
-- **What was in the square where the mole began?** The spec doesn't say, and a find there would have
-  to share its square with the first one that's kicked. Here the mole's own square is always empty:
-  it began in a hollow in the top layer, and it's asleep in the square where it stopped. So a tunnel
-  is laid backward from the mole.
-- **May a journey cross itself?** "Each time it entered a square" is read as yes, both for the mole
-  and for the player.
 - **Should keys work while the terminal is too small to show the trench?** Here they do, so a stray
   `c` or `n` throws away a tunnel that the player can't see. The alternative is to take only `q`.
 
@@ -20,13 +14,17 @@
 5. The second view always shows what undoing my tunnel does, however I've laid and lifted pieces.
 
 ## Other rules
+- The mole's own square is always empty. It began in a hollow in the top layer, and it's asleep in
+  the square where it stopped. So a tunnel is laid backward from the mole.
+- A journey or a tunnel may cross itself.
+- A trench may have a solution that's much shorter than its limit.
 - A tunnel needn't use all of its pieces, or end where the mole went in. That place isn't shown.
 - Finds from the same layer are alike, so a find may return to any square of its layer.
 - A layer gets its ✓ when it has all of its own finds and no others.
 - A solved tunnel can still be changed, and Enter only goes on while it's solved.
 - Enter keeps the seed for the next level. `n`, or Enter after the last level, takes the next seed
   that gives a different wall. After the largest seed comes 0.
-- While a trench is solved, the screen doesn't say why a move was refused.
+- A solved trench says only that it's solved, and not why a move was refused.
 - Hints cost nothing and never change the tunnel. They last until the trench is left.
 - Any key that lays or lifts pieces ends a replay, even if its move is refused. So does Space.
 - If the terminal is too small for the trench, it asks for a larger one, and the game is kept. The
