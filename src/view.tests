@@ -238,6 +238,61 @@ test "a terminal that's too small says so, and the game carries on when it's lar
   expect game.press("") == screen_after("aw")
 }
 
+fn Game.resize(edit self, columns: Int, rows: Int) -> Text {
+  @session.resize((columns, rows))
+  @press("")
+}
+
+test "keys do nothing while the terminal is too narrow, and aren't kept for later" {
+  var game = Game()
+  before = game.press("{left}{up}")
+  message = game.resize(60, 24)
+  for key in ["d", backspace, "u", "c", " ", "h", "\r", "n"] { expect game.press(key) == message }
+  expect game.resize(80, 24) == before
+  expect before.contains("seed 1\n") and before.contains("Pieces 2/4    ← ↑ · ·\n\n")
+  expect game.press("{right}{up}").contains("Solved!")
+}
+
+test "Enter doesn't leave a solved trench while the terminal is too short" {
+  var game = Game()
+  _ = game.press("{left}{up}{right}{up}")
+  _ = game.resize(80, 17)
+  _ = game.press("\r")
+  screen = game.resize(80, 18)
+  expect screen.contains("Level 1 of 8") and screen.contains("Solved!")
+  expect game.press("\r").contains("Level 2 of 8")
+}
+
+test "keys that are typed behind Enter count only if the deeper trench fits" {
+  keys = "dssaaww\rwh"
+  var short = Game(2)
+  _ = short.resize(80, 18)
+  expect short.press(keys).trim() == "Make the terminal at least 80 by 20, or press q to quit."
+  waited = short.resize(80, 20)
+  expect waited.contains("Level 3 of 8, seed 1\n") and waited.contains("Pieces 0/11")
+  expect not waited.contains("Paw prints")
+
+  var tall = Game(2)
+  played = tall.press(keys)
+  expect played.contains("Level 3 of 8, seed 1\n") and played.contains("Pieces 1/11   ↑ ·")
+  expect played.contains("Paw prints    ↑\n")
+}
+
+test "a replay stands still while the terminal is too small, and goes on from the same piece" {
+  var game = Game()
+  _ = game.press("awdw ")
+  expect game.wait(replay_beat).contains("Undoing your tunnel: 1 of 4")
+  _ = game.resize(60, 24)
+  for _ in 0..50 { _ = game.wait(100ms) }
+  var screen = game.resize(80, 24)
+  for done in 1..4 {
+    expect screen.contains("Undoing your tunnel: {done} of 4")
+    screen = game.wait(replay_beat)
+  }
+
+  expect screen == screen_after("awdw")
+}
+
 test "q quits whatever is going on, even if the terminal is too small" {
   var game = Game()
   game.session.resize(each((80, 24), (40, 10)))
