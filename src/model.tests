@@ -13,6 +13,8 @@ pub data Model {
   hints: Int = 0,
   replayed: Int? = none,
   refusal: Text = "",
+  columns: Int = 80,
+  rows: Int = 24,
 }
 
 pub fn Model.new(level: Int, seed: u32) -> Model {
@@ -77,12 +79,21 @@ fn Model.lay(edit self, key: u8) {
   }
 }
 
-fn Model.deal_another(edit self) {
-  left = copy @found
-  while @found == left { self = Model(@level, @seed +% 1) }
+fn Model.deal(edit self, level: Int, seed: u32) {
+  self = Model { ..Model(level, seed), columns: @columns, rows: @rows }
 }
 
+fn Model.deal_another(edit self) {
+  left = copy @found
+  while @found == left { @deal(@level, @seed +% 1) }
+}
+
+pub fn Model.needed_rows(self) -> Int { [18, 18, 20, 20, 22, 22, 24, 24][@level - 1] }
+
+pub fn Model.is_waiting(self) -> Bool { @columns < 80 or @rows < @needed_rows() }
+
 pub fn Model.press(edit self, key: u8) {
+  if @is_waiting() { return }
   if "wasduc".has(key) { (@replayed, @refusal) = (none, "") }
   match key {
     'w' | 'a' | 's' | 'd' => @lay(key)
@@ -92,14 +103,14 @@ pub fn Model.press(edit self, key: u8) {
     'h' => @hints = min(@hints + 1, @trail.size)
     'n' => @deal_another()
     '\r' if @is_solved_by(@tunnel) => {
-      if @level < 8 { self = Model(@level + 1, @seed) } else { @deal_another() }
+      if @level < 8 { @deal(@level + 1, @seed) } else { @deal_another() }
     }
     else => {}
   }
 }
 
 pub fn Model.pass_a_beat(edit self) {
-  if @replayed is some(done) {
+  if not @is_waiting() and @replayed is some(done) {
     @replayed = if done + 1 == @tunnel.size { none } else { done + 1 }
   }
 }

@@ -406,9 +406,24 @@ fn expect_tunnel(screen: Str, attempt: Attempt) {
 fn Game.press_with(edit self, edit model: Model, keys: Str) {
   for key in keys.bytes { model.press(key) }
   screen = @press(keys)
-  expect_screen(screen, model)
-  expect_tunnel(screen, @app.attempt)
+  if model.is_waiting() {
+    expect screen.trim()
+      == "Make the terminal at least 80 by {model.needed_rows()}, or press q to quit."
+  } else {
+    expect_screen(screen, model)
+    expect_tunnel(screen, @app.attempt)
+  }
 }
+
+// Neither is drawn until the next keys, so those come right behind the change of size.
+fn Game.resize_with(edit self, edit model: Model, columns: Int, rows: Int) {
+  @session.resize((columns, rows))
+  (model.columns, model.rows) = (columns, rows)
+}
+
+// These are on both sides of what each level needs.
+type Columns = Int where 79 <= it <= 81
+type Rows = Int where 17 <= it <= 25
 
 // Random keys would hardly ever solve a trench, so `solve` lays as little of the trail as works.
 type Action =
@@ -422,6 +437,7 @@ type Action =
   | replace
   | solve
   | shrink
+  | resize(Columns, Rows)
 
 type Actions = List<Action> where it.size <= 40
 
@@ -454,13 +470,56 @@ test "the screen agrees with a plain model, whatever the player does" (
       :shrink => {
         game.session.resize((40, 10))
         expect game.press("").contains("Make the terminal")
-        game.session.resize((80, 24))
+        game.resize_with(edit model, 80, 24)
+        ""
+      }
+      :resize(columns, rows) => {
+        game.resize_with(edit model, columns, rows)
         ""
       }
     }
 
     game.press_with(edit model, keys)
   }
+
+  game.resize_with(edit model, 80, 24)
+  game.press_with(edit model, "")
+}
+
+test "a key behind Enter does as the model says, whether or not the next trench fits" {
+  level = each(1..=last_level)
+  var game = Game(level), model = Model(level, 1)
+  game.resize_with(edit model, 80, model.needed_rows())
+  game.press_with(edit model, "{model.trail}\r{each("w", "a", "s", "d", "h", "n")}")
+  game.resize_with(edit model, 80, 24)
+  game.press_with(edit model, "")
+}
+
+test "nothing in a game changes while it can't be seen" (
+  level: Level,
+  is_solved: Bool,
+  is_replaying: Bool,
+  columns: u8,
+  rows: u8,
+  typed: Text,
+  waited_ms: u16,
+) {
+  var game = Game(level)
+  _ = game.solve()
+  if not is_solved { _ = game.press("u") }
+  if is_replaying { _ = game.press(" ") }
+  before = game.app
+
+  // The time and the keys may arrive before anything has been drawn at the new size.
+  game.session.resize((Int(columns), Int(rows)))
+  game.session.advance(Duration.from_ms(waited_ms))
+  for keys in [typed[..], "\r", " ", "h", up, down, left, right, backspace, "c", "n"] {
+    if not layer_rows(game.press(keys)).is_empty() { return }
+    expect game.app == before
+  }
+
+  _ = game.resize(80, 24)
+  expect game.app == before
 }
 
 test "every key does as the model says in a solved trench, with or without pieces to spare" {
