@@ -2,6 +2,7 @@
 import sockets { FakeSignals }
 import system { FakeEnv, FakeLog, FakeStdin, FakeStdout }
 import unix { FakeTerminal }
+import extra/tui
 
 with Env = FakeEnv.new(),
   Log = FakeLog.new(),
@@ -56,4 +57,37 @@ test "a level or a seed that's out of range is refused" {
     each(("--level", "0"), ("--level", "9"), ("--seed", "-1"), ("--seed", "4294967296"))
   Env.arguments = [option, value]
   expect main() == 2
+}
+
+// Returns what a terminal of 80 by 24 showed just before the program left its full screen.
+fn last_frame() -> tui.Frame {
+  (drawn, _) = Stdout.out.cut_bytes("\x1b[?1049l")
+  var pane = tui.Pane.new(80, 24, 0)
+  _ = pane.push(drawn)
+  pane.frame(0)
+}
+
+test "the game goes by the terminal's size, even before the signal that it has changed" {
+  run_as_written()
+  Env.arguments = ["--seed", "1"]
+  Stdin.after(1s, "aw ")
+  Terminal.after(1100ms, 60, 24)
+  Stdin.after(1200ms, each("", "n", "h"))
+  Signals.after(3s, :winch)
+  Terminal.after(4s, 80, 24)
+  Signals.after(4s, :winch)
+  Stdin.after(4200ms, "q")
+  expect main() == 0
+  screen = last_frame().text()
+  expect screen.contains("seed 1\n") and screen.contains("Undoing your tunnel: 0 of 2")
+  expect not screen.contains("Paw prints")
+}
+
+test "q and Ctrl-C work while the terminal is too small" {
+  run_as_written()
+  (Terminal.columns, Terminal.rows) = (60, 10)
+  (key, status) = each(("q", 0), ("\x03", 130))
+  Stdin.after(1s, key)
+  expect Int(main()) == status and Terminal.mode is :normal
+  expect last_frame().text().contains("Make the terminal at least 80 by 18")
 }
