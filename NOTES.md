@@ -1,8 +1,7 @@
 # Notes
 
 ## Open questions about the spec
-- **Should keys work while the terminal is too small to show the trench?** Here they do, so a stray
-  `c` or `n` throws away a tunnel that the player can't see. The alternative is to take only `q`.
+None.
 
 ## Rules that must always hold
 1. Undoing a tunnel never adds or loses a find, and never moves a stone.
@@ -12,6 +11,7 @@
 4. Any tunnel within the limit that restores all the layers is accepted, even if it isn't the way
    that the mole went. No other tunnel is.
 5. The second view always shows what undoing my tunnel does, however I've laid and lifted pieces.
+6. Nothing in my game changes while the terminal is too small to show it.
 
 ## Other rules
 - The mole's own square is always empty. It began in a hollow in the top layer, and it's asleep in
@@ -27,8 +27,10 @@
 - A solved trench says only that it's solved, and not why a move was refused.
 - Hints cost nothing and never change the tunnel. They last until the trench is left.
 - Any key that lays or lifts pieces ends a replay, even if its move is refused. So does Space.
-- If the terminal is too small for the trench, it asks for a larger one, and the game is kept. The
-  keys still work meanwhile.
+- If the terminal is too small for the trench, it asks for a larger one, and the game waits. `q`,
+  Ctrl-C and Ctrl-Z work. Every other key does nothing and isn't kept for later, even one that's
+  typed right behind the Enter that led to a deeper trench. A replay stands still, and goes on from
+  the same piece, a whole beat after there's room.
 - Letter keys work only in lower case.
 - On a terminal with 16 colors, the Modern and Tudor layers have earth of the same color.
 - Nothing is saved between runs.

@@ -34,23 +34,28 @@ table control(direction: Direction) -> Control {
   :right => Control { key: :right, letter: 'd', arrow: "→" }
 }
 
-pub fn show(edit app: App) {
+// `columns` and `rows` are the terminal's size now. The one that `ui.with_size` gives is from the
+// last layout, so a key or a beat could get in before it has caught up.
+pub fn show(edit app: App, columns: Int, rows: Int) {
+  // Nothing in the game changes while the terminal is too small to show it.
+  claim if columns < 80 or rows < 12 + 2 * (old app).attempt.trench.muddled.depth { app == old app }
+
+  if ui.is_pressed(:char('q')) { ui.quit() }
+
+  // A view with squares cut off would be a different puzzle.
+  needed_rows = picture_rows(app.attempt.trench.muddled) + text_rows
+  if columns < screen_columns or rows < needed_rows {
+    return ui.text(
+      "Make the terminal at least {screen_columns} by {needed_rows}, or press q to quit."
+    )
+  }
+
   handle_keys(edit app)
   if app.replayed is not none and ui.every("replay", replay_beat) { app.continue_replay() }
-  ui.with_size((columns, rows) => {
-    // A view with squares cut off would be a different puzzle.
-    needed_rows = picture_rows(app.attempt.trench.muddled) + text_rows
-    if columns < screen_columns or rows < needed_rows {
-      return ui.text(
-        "Make the terminal at least {screen_columns} by {needed_rows}, or press q to quit."
-      )
-    }
-
-    ui.row(height: :fill, () => {
-      ui.spacer()
-      ui.column(width: :fixed(screen_columns), () => page(app))
-      ui.spacer()
-    })
+  ui.row(height: :fill, () => {
+    ui.spacer()
+    ui.column(width: :fixed(screen_columns), () => page(app))
+    ui.spacer()
   })
 }
 
@@ -66,7 +71,6 @@ fn handle_keys(edit app: App) {
   if ui.is_pressed(:char('h')) { app.give_hint() }
   if ui.is_pressed(:enter) { app.advance() }
   if ui.is_pressed(:char('n')) { app.replace_trench() }
-  if ui.is_pressed(:char('q')) { ui.quit() }
 }
 
 // Some terminals send Backspace as Ctrl-H.

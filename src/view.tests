@@ -7,7 +7,7 @@ const right = "\x1b[C"
 const left = "\x1b[D"
 const backspace = "\x7f"
 
-type Game { app: App, session: ui.Session }
+type Game { app: App, session: ui.Session, columns: Int = 80, rows: Int = 24 }
 
 // Level 1 with seed 1 is solved by left, up, right, up.
 fn Game.new(level: Int = 1, seed: u32 = 1) -> Game {
@@ -17,7 +17,15 @@ fn Game.new(level: Int = 1, seed: u32 = 1) -> Game {
 // Types these keys, and returns the text on the screen.
 fn Game.press(edit self, keys: Str) -> Text {
   @session.send_keys(keys)
-  @session.render((edit provider) => with ui.View = edit provider { show(edit @app) }).text()
+  @session
+    .render((edit provider) => with ui.View = edit provider { show(edit @app, @columns, @rows) })
+    .text()
+}
+
+// Nothing is drawn at the new size until the next `press`.
+fn Game.set_size(edit self, size: (Int, Int)) {
+  @session.resize(size)
+  (@columns, @rows) = size
 }
 
 fn screen_after(keys: Str) -> Text {
@@ -232,14 +240,14 @@ test "the player is told when the mole may have crossed its tunnel" {
 test "a terminal that's too small says so, and the game carries on when it's larger" {
   var game = Game()
   _ = game.press("aw")
-  game.session.resize(each((79, 24), (80, 17)))
+  game.set_size(each((79, 24), (80, 17)))
   expect game.press("").trim() == "Make the terminal at least 80 by 18, or press q to quit."
-  game.session.resize((80, 24))
+  game.set_size((80, 24))
   expect game.press("") == screen_after("aw")
 }
 
 fn Game.resize(edit self, columns: Int, rows: Int) -> Text {
-  @session.resize((columns, rows))
+  @set_size((columns, rows))
   @press("")
 }
 
@@ -295,7 +303,7 @@ test "a replay stands still while the terminal is too small, and goes on from th
 
 test "q quits whatever is going on, even if the terminal is too small" {
   var game = Game()
-  game.session.resize(each((80, 24), (40, 10)))
+  game.set_size(each((80, 24), (40, 10)))
   _ = game.press(each("", "aw", "aw ", "h", "awdw", "awdw\r", "n", "awuc"))
   expect not game.session.has_quit()
   _ = game.press("q")
@@ -308,7 +316,7 @@ test "a screen of any size shows all of the page or none of it" (
   rows: u8,
 ) {
   var game = Game(level)
-  game.session.resize((Int(columns), Int(rows)))
+  game.set_size((Int(columns), Int(rows)))
   screen = game.press("h")
   depth = game.app.attempt.trench.muddled.depth
   fits = columns >= 80 and rows >= 12 + 2 * depth
@@ -415,9 +423,8 @@ fn Game.press_with(edit self, edit model: Model, keys: Str) {
   }
 }
 
-// Neither is drawn until the next keys, so those come right behind the change of size.
 fn Game.resize_with(edit self, edit model: Model, columns: Int, rows: Int) {
-  @session.resize((columns, rows))
+  @set_size((columns, rows))
   (model.columns, model.rows) = (columns, rows)
 }
 
@@ -468,7 +475,7 @@ test "the screen agrees with a plain model, whatever the player does" (
         ""
       }
       :shrink => {
-        game.session.resize((40, 10))
+        game.set_size((40, 10))
         expect game.press("").contains("Make the terminal")
         game.resize_with(edit model, 80, 24)
         ""
@@ -511,7 +518,7 @@ test "nothing in a game changes while it can't be seen" (
   before = game.app
 
   // The time and the keys may arrive before anything has been drawn at the new size.
-  game.session.resize((Int(columns), Int(rows)))
+  game.set_size((Int(columns), Int(rows)))
   game.session.advance(Duration.from_ms(waited_ms))
   for keys in [typed[..], "\r", " ", "h", up, down, left, right, backspace, "c", "n"] {
     if not layer_rows(game.press(keys)).is_empty() { return }
