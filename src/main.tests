@@ -83,10 +83,10 @@ test "the game goes by the terminal's size, even before the signal that it has c
   expect not screen.contains("Paw prints")
 }
 
-test "q and Ctrl-C work while the terminal is too small" {
+test "q, Q and Ctrl-C work while the terminal is too small" {
   run_as_written()
   (Terminal.columns, Terminal.rows) = (60, 10)
-  (key, status) = each(("q", 0), ("\x03", 130))
+  (key, status) = each(("q", 0), ("Q", 0), ("\x03", 130))
   Stdin.after(1s, key)
   expect Int(main()) == status and Terminal.mode is :normal
   expect last_frame().text().contains("Make the terminal at least 80 by 18")

@@ -74,6 +74,23 @@ test "Backspace lifts a piece on a terminal that sends it as Ctrl-H" {
   expect screen_after("aw\x08") == screen_after("a")
 }
 
+test "a game can be played with Caps Lock on" {
+  var game = Game()
+  expect game.press("AWDW").contains("Solved!")
+  expect game.press("U").contains("Pieces 3/4    ← ↑ → ·\n")
+  expect game.press("H").contains("Paw prints    ←\n")
+  expect game.press("C").contains("Pieces 0/4")
+  expect game.press("S").contains("The trench ends there.")
+  expect game.press("N").contains("Level 1 of 8, seed 2\n")
+  expect not game.session.has_quit()
+  _ = game.press("Q")
+  expect game.session.has_quit()
+}
+
+test "Ctrl-H is Backspace with Caps Lock on too, and not a hint" {
+  expect screen_after("AW\x08").contains("Pieces 1/4    ← · · ·\n\n")
+}
+
 // Terminals differ in what they send for a key, and so does one terminal in its different modes.
 test "a key does the same, however the terminal sends it" {
   (sent, meant) = each(
