@@ -91,6 +91,20 @@ test "Ctrl-H is Backspace with Caps Lock on too, and not a hint" {
   expect screen_after("AW\x08").contains("Pieces 1/4    ← · · ·\n\n")
 }
 
+test "every capital does just what its small letter does, whatever is going on" {
+  var small = Game(), capital = Game()
+  earlier = each("", "w", "aw ", "awdw")
+  _ = small.press(earlier)
+  _ = capital.press(earlier)
+
+  columns = each(80, 60)
+  small.set_size((columns, 24))
+  capital.set_size((columns, 24))
+  letter = "{Char(u8(each(0..26)) + 'a')}"
+  expect capital.press(letter.upper_ascii()) == small.press(letter)
+  expect capital.app == small.app and capital.session.has_quit() == small.session.has_quit()
+}
+
 // Terminals differ in what they send for a key, and so does one terminal in its different modes.
 test "a key does the same, however the terminal sends it" {
   (sent, meant) = each(
