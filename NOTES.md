@@ -12,6 +12,7 @@ None.
    that the mole went. No other tunnel is.
 5. The second view always shows what undoing my tunnel does, however I've laid and lifted pieces.
 6. Nothing in my game changes while the terminal is too small to show it.
+7. Caps Lock makes no difference to what a key does.
 
 ## Other rules
 - The mole's own square is always empty. It began in a hollow in the top layer, and it's asleep in
@@ -31,6 +32,6 @@ None.
   Ctrl-C and Ctrl-Z work. Every other key does nothing and isn't kept for later, even one that's
   typed right behind the Enter that led to a deeper trench. A replay stands still, and goes on from
   the same piece, a whole beat after there's room.
-- Letter keys work only in lower case.
+- Ctrl-H is Backspace, and never a hint.
 - On a terminal with 16 colors, the Modern and Tudor layers have earth of the same color.
 - Nothing is saved between runs.

@@ -1,6 +1,6 @@
 // What the screen shows, and what each key does.
 import extra/term_ui as ui
-import extra/tui { Frame, Key, Run, Style }
+import extra/tui { Frame, Key, Mods, Run, Style }
 import ./app { App }
 import ./attempt { Attempt }
 import ./levels { Level, last_level, mole_may_cross }
@@ -40,7 +40,7 @@ pub fn show(edit app: App, columns: Int, rows: Int) {
   // Nothing in the game changes while the terminal is too small to show it.
   claim if columns < 80 or rows < 12 + 2 * (old app).attempt.trench.muddled.depth { app == old app }
 
-  if ui.is_pressed(:char('q')) { ui.quit() }
+  if is_letter_pressed('q') { ui.quit() }
 
   // A view with squares cut off would be a different puzzle.
   needed_rows = picture_rows(app.attempt.trench.muddled) + text_rows
@@ -62,20 +62,25 @@ pub fn show(edit app: App, columns: Int, rows: Int) {
 fn handle_keys(edit app: App) {
   for direction in Direction.all {
     keys = control(direction)
-    if ui.is_pressed(keys.key) or ui.is_pressed(:char(keys.letter)) { app.extend(direction) }
+    if ui.is_pressed(keys.key) or is_letter_pressed(keys.letter) { app.extend(direction) }
   }
 
-  if is_backspace_pressed() or ui.is_pressed(:char('u')) { app.lift() }
-  if ui.is_pressed(:char('c')) { app.clear() }
+  if is_backspace_pressed() or is_letter_pressed('u') { app.lift() }
+  if is_letter_pressed('c') { app.clear() }
   if ui.is_pressed(:char(' ')) { app.toggle_replay() }
-  if ui.is_pressed(:char('h')) { app.give_hint() }
+  if is_letter_pressed('h') { app.give_hint() }
   if ui.is_pressed(:enter) { app.advance() }
-  if ui.is_pressed(:char('n')) { app.replace_trench() }
+  if is_letter_pressed('n') { app.replace_trench() }
+}
+
+// Caps Lock makes no difference.
+fn is_letter_pressed(letter: Char, mods: Mods = :plain) -> Bool {
+  ui.is_pressed(:char(letter), mods) or ui.is_pressed(:char(letter.upper_ascii()), mods)
 }
 
 // Some terminals send Backspace as Ctrl-H.
 fn is_backspace_pressed() -> Bool {
-  ui.is_pressed(:backspace) or ui.is_pressed(:char('h'), mods: :ctrl)
+  ui.is_pressed(:backspace) or is_letter_pressed('h', mods: :ctrl)
 }
 
 fn page(app: App) {

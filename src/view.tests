@@ -118,6 +118,8 @@ test "a key does the same, however the terminal sends it" {
     ("\x1bOD", "a"),
     (backspace, "u"),
     ("\x08", "u"),
+    ("\x1b[27;5;104~", "u"),  // Ctrl-H, if xterm is set to modifyOtherKeys
+    ("\x1b[27;5;72~", "u"),   // the same with Caps Lock on
     ("\x1bOM", "\r"),
   )
 
