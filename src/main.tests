@@ -91,3 +91,22 @@ test "q, Q and Ctrl-C work while the terminal is too small" {
   expect Int(main()) == status and Terminal.mode is :normal
   expect last_frame().text().contains("Make the terminal at least 80 by 18")
 }
+
+// Lists the color behind each cell in a row.
+fn backgrounds(row: [tui.Run]) -> List<tui.Color> {
+  row.flat_map(run => List.filled(run.text.char_count(), run.style.background))
+}
+
+test "both views have six colors of earth, with 16 colors, 256 or true color" {
+  run_as_written()
+  (term, color_term) = each(("xterm", ""), ("xterm-256color", ""), ("xterm-256color", "truecolor"))
+  Env.vars = Map.of_pairs([("TERM", copy term), ("COLORTERM", copy color_term)])
+  Env.arguments = ["--level", "8", "--seed", "1"]
+  Stdin.after(1s, "q")
+  expect main() == 0
+
+  rows = last_frame().runs().filter(row => row.any(run => run.text is "✓" | "✗"))
+  for column in [0, 45] {
+    expect Set.of(rows.map(row => backgrounds(row)[column])).size == 6
+  }
+}
