@@ -155,10 +155,29 @@ test "all of a trench and its tunnel can be seen, on any color terminal" (level:
   for palette in color_palettes { expect invisible_chars(frame, palette) == [] }
 }
 
-test "every layer has earth of its own color" {
-  drawn = cells(paint(Wall.undisturbed(6, [], 3), []))
+test "every layer has earth of its own color, on any color terminal" {
+  drawn = cells_on_terminal(paint(Wall.undisturbed(6, [], 3), []), each(color_palettes))
   earths = List.filled_by(6, row => drawn[2 + 2 * row][0].style.background)
   expect earths.all(earth => earths.count(other => other == earth) == 1)
+
+  // Each seam is the line between two of them.
+  for row in 1..6 {
+    seam = drawn[1 + 2 * row][0].style
+    expect (seam.background, seam.color) == (earths[row - 1], earths[row])
+  }
+}
+
+test "the tunnel and a misplaced find stand out from the earth around them, on any color terminal" {
+  row = each(0..6)
+  (square, is_in_tunnel) = each(
+    [(Square.mole, true)]
+      + Layer.all.filter(layer => Int(layer) != row).map(layer => (Square.find(layer), false))
+  )
+
+  var frame = paint(Wall.undisturbed(6, [], 3), [])
+  paint_square(edit frame, Place { column: 0, row: i8(row) }, square, is_in_tunnel)
+  drawn = cells_on_terminal(frame, each(color_palettes))[2 + 2 * row]
+  expect drawn[2].style.background != drawn[0].style.background
 }
 
 test "a stone in the Viking layer can be seen on a terminal with 16 colors" {
