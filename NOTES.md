@@ -13,6 +13,8 @@ None.
 5. The second view always shows what undoing my tunnel does, however I've laid and lifted pieces.
 6. Nothing in my game changes while the terminal is too small to show it.
 7. Caps Lock makes no difference to what a key does.
+8. On any color terminal, no two layers have the same earth, and no find, stone or piece is
+   invisible.
 
 ## Other rules
 - The mole's own square is always empty. It began in a hollow in the top layer, and it's asleep in
@@ -33,5 +35,4 @@ None.
   typed right behind the Enter that led to a deeper trench. A replay stands still, and goes on from
   the same piece, a whole beat after there's room.
 - Ctrl-H is Backspace, and never a hint.
-- On a terminal with 16 colors, the Modern and Tudor layers have earth of the same color.
 - Nothing is saved between runs.

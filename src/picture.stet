@@ -10,17 +10,18 @@ pub const picture_columns = width * square_columns
 const sky = Color.numbered(153)
 const grass = Color.numbered(64)
 const dark = Color.numbered(233)
-const rock = Color.numbered(250)  // With 16 colors, a darker gray becomes the Viking layer's.
+const rock = Color.numbered(250)  // With 16 colors, a darker gray becomes the Modern layer's.
 const burrow = Style { color: :numbered(230), background: dark, bold: true }
 
 data Look { symbol: Str, earth: Color, ink: Color }
 
+// With 16 colors, these earths become gray, yellow, red, blue, cyan and magenta.
 table look(layer: Layer) -> Look {
-  :modern  => Look { symbol: "☼", earth: :numbered(58), ink: :numbered(156) }
+  :modern  => Look { symbol: "☼", earth: :numbered(238), ink: :numbered(156) }
   :tudor   => Look { symbol: "Ω", earth: :numbered(94), ink: :numbered(222) }
-  :viking  => Look { symbol: "†", earth: :numbered(238), ink: :numbered(117) }
-  :roman   => Look { symbol: "¤", earth: :numbered(88), ink: :numbered(216) }
-  :ice_age => Look { symbol: "◆", earth: :numbered(60), ink: :numbered(255) }
+  :viking  => Look { symbol: "†", earth: :numbered(88), ink: :numbered(117) }
+  :roman   => Look { symbol: "¤", earth: :numbered(60), ink: :numbered(216) }
+  :ice_age => Look { symbol: "◆", earth: :numbered(23), ink: :numbered(255) }
   :fossil  => Look { symbol: "@", earth: :numbered(53), ink: :numbered(219) }
 }
 
