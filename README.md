@@ -17,7 +17,8 @@ misplaced find point toward its own layer. There are eight levels, and from the 
 have crossed its own tunnel.
 
 ## Running it
-It needs a UTF-8 terminal of 80 by 24.
+It needs a UTF-8 terminal of 80 by 24. While the terminal is too small for the trench, the game
+waits, and you can only quit or suspend it. Caps Lock makes no difference to the keys.
 
     stet build -o tmp/mole
     tmp/mole
@@ -67,19 +68,26 @@ The game:
 - Hints and replays change nothing else, and there are never more hints than steps.
 - None of these actions panics, and nor does making a trench.
 
-The proofs stop at the game's state, in app.stet. They say nothing of the keys or the screen, and
-those about a new trench assume that making it, or finding a different one, finishes.
+The screen:
+- When the view is given a size that's too small for the trench, it changes nothing in the game,
+  whatever key is pressed or time has passed. That it's given the terminal's real size is only tested.
+
+Apart from that, the proofs stop at the game's state, in app.stet, and say nothing of the keys or the
+screen. Those about a new trench assume that making it, or finding a different one, finishes.
 
 ## What's only tested
 - That each key does its action, and that the screen shows the result: both views, each layer's ✓,
   the pieces, the hints, and whether it's solved or a piece was refused. Generated games compare
-  these with a plain model after every action.
+  these with a plain model after every action. Each capital is compared with its small letter.
+- That keys aren't kept for later while the terminal is too small, and that the game and a replay go
+  on once there's room.
 - Where each piece, bracket and arrow is drawn, the colors, and the other messages, including the
-  warning that a mole may have crossed its tunnel. With 16 colors or more, no find, stone or piece
-  has the color of what's behind it.
+  warning that a mole may have crossed its tunnel. With 16 colors or more, each layer has earth of
+  its own color, and no find, stone or piece has the color of what's behind it.
 - That making a trench finishes, with the level's number of stones and enough clues, and that the
   mole never turns straight back, so that following the hints lays every piece.
-- The options, the pace of a replay, small terminals, quitting and putting the terminal back.
+- The options, the pace of a replay, the message on a small terminal, quitting and putting the
+  terminal back.
 
 ## The code
 | In src/ | What it has |
