@@ -15,6 +15,10 @@ None.
 7. Caps Lock makes no difference to what a key does.
 8. On any color terminal, no two layers have the same earth, and no find, stone or piece is
    invisible.
+9. A trench has exactly the most stars that I've earned there. None is ever lost, and three always
+   means a shortest tunnel, found before any hint there.
+10. However the game is stopped, my notebook opens again with all that the screen had shown, unless
+    it said "Not saved".
 
 ## Other rules
 - The mole's own square is always empty. It began in a hollow in the top layer, and it's asleep in
@@ -28,11 +32,33 @@ None.
 - Enter keeps the seed for the next level. `n`, or Enter after the last level, takes the next seed
   that gives a different wall. After the largest seed comes 0.
 - A solved trench says only that it's solved, and not why a move was refused.
-- Hints cost nothing and never change the tunnel. They last until the trench is left.
-- Any key that lays or lifts pieces ends a replay, even if its move is refused. So does Space.
+- Hints never change the tunnel. Their paw prints stay with their trench for good.
+- Any key that lays or lifts pieces ends a replay, even if its move is refused. So do Space and
+  opening the page.
 - If the terminal is too small for the trench, it asks for a larger one, and the game waits. `q`,
   Ctrl-C and Ctrl-Z work. Every other key does nothing and isn't kept for later, even one that's
   typed right behind the Enter that led to a deeper trench. A replay stands still, and goes on from
   the same piece, a whole beat after there's room.
 - Ctrl-H is Backspace, and never a hint.
-- Nothing is saved between runs.
+- A trench is a level and a seed, so two seeds that give the same wall have their own stars and paw
+  prints.
+- A solved tunnel earns one star if I've ever taken a hint in that trench, or else three if no
+  shorter tunnel solves it, or else two. While it's longer than it need be, the message gives the
+  fewest pieces, hint or no hint.
+- On the page, only `1` to `8`, Tab, `q`, Ctrl-C and Ctrl-Z work. Off it, digits do nothing. The page
+  needs the same terminal as the trench that I'm in.
+- A digit goes to the trench that I was last in at that level, with my tunnel, or to my present seed
+  if I've never been there.
+- A trench that Enter, `n`, `--level` or `--seed` chooses starts with no pieces, and takes the place
+  of the one that I was last in at its level, even if the terminal is too small to show it yet. A
+  game that can't use the terminal at all changes nobody's place.
+- With neither `--level` nor `--seed`, the game opens where I last was. A replay, an open page and a
+  refused move aren't kept.
+- The game doesn't start, and leaves the file alone, if the notebook can't be read or made, is
+  damaged, isn't a notebook or is in use, or if there's no home folder and no `--notebook`. An empty
+  file isn't a notebook. A missing folder isn't made.
+- A notebook that I may read but not write opens, and says "Not saved" once it has changed.
+- "Not saved" shows on every screen, and the save is tried again at each key, each second and on
+  leaving.
+- If the file is removed during a game, the next save makes it again. If a different file takes its
+  name, that's left alone, and the screen says "Not saved".
