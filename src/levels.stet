@@ -2,7 +2,7 @@
 import random { Rng }
 import ./route { never_crosses, offset }
 import ./trench { Trench }
-import ./wall { Depth, Direction, Layer, Place, Wall, opposite, places, width }
+import ./wall { Depth, Direction, Place, Wall, opposite, places, width }
 
 pub const last_level = 8
 pub type Level = Int where 1 <= it <= last_level
@@ -53,7 +53,7 @@ pub fn make_trench(level: Level, seed: u32) -> Trench {
     candidates.push(Trench.dig(wall, journey) else continue)
   }
 
-  candidates.max_by(trench => muddle(trench.muddled)) else panic("there are candidates")
+  candidates.max_by(trench => trench.muddled.muddle()) else panic("there are candidates")
 }
 
 fn scatter_stones(plan: Plan, edit rng: Rng) -> Wall {
@@ -95,16 +95,4 @@ fn wander(start: Wall, plan: Plan, edit rng: Rng) -> List<Direction>? {
   }
 
   journey
-}
-
-// The total of every find's distance from its own layer.
-fn muddle(muddled: Wall) -> Int {
-  var total = 0
-  for i, square in muddled.squares {
-    invariant 0 <= total <= i * Layer.all.size
-
-    total += square.rows_from_home(i / width).abs()
-  }
-
-  total
 }

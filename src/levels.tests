@@ -39,7 +39,7 @@ test "a seed repeats its trench, and other seeds give other trenches" {
 
 test "a trench has a clue for at least every third piece" {
   trench = make_trench(each(1..=last_level), u32(each(0..10)))
-  expect muddle(trench.muddled) * 3 >= trench.limit()
+  expect trench.muddled.muddle() * 3 >= trench.limit()
 }
 
 // Players pass seeds on, so a change to the plans or to how journeys are drawn has to be meant.

@@ -124,6 +124,32 @@ pub fn Wall.is_in_order(self) -> Bool {
   true
 }
 
+// The total of every find's distance from its own layer.
+pub fn Wall.muddle(self) -> Int {
+  claim result == muddle_of(@squares)
+
+  var total = 0
+  for i, square in @squares {
+    invariant 0 <= total <= i * Layer.all.size and total == muddle_of(@squares[..i])
+
+    total += square.rows_from_home(i / width).abs()
+  }
+
+  total
+}
+
+spec fn muddle_of(squares: [Square]) -> Int {
+  claim result >= 0
+
+  last = squares.last() else return 0
+  muddle_of(squares[..squares.size - 1]) + distance(last, squares.size - 1)
+}
+
+// How many rows the find in the square at this index is from its own layer.
+spec fn distance(square: Square, index: Int) -> Int {
+  if square is :find(layer) { (Int(layer) - index / width).abs() } else { 0 }
+}
+
 // True if a layer has all of its own finds, and no others.
 pub fn Wall.is_restored(self, layer: Layer) -> Bool {
   claim result == every i in 0..@squares.size {
@@ -172,4 +198,41 @@ pub fn Wall.step(self, direction: Direction) -> Wall? {
   var squares = copy @squares
   squares.swap(@mole.index(), entered.index())
   Wall { depth: @depth, squares, mole: entered }
+}
+
+pub proof fn order_has_no_muddle(wall: Wall) {
+  claim if wall.is_in_order() { wall.muddle() == 0 }
+
+  finds_at_home_add_nothing(wall.squares)
+}
+
+proof fn finds_at_home_add_nothing(squares: [Square]) {
+  claim if every i, square in squares { distance(square, i) == 0 } { muddle_of(squares) == 0 }
+
+  if not squares.is_empty() { finds_at_home_add_nothing(squares[..squares.size - 1]) }
+}
+
+pub proof fn a_step_mends_one_row_at_most(wall: Wall, direction: Direction) {
+  claim if wall.step(direction) is some(after) { after.muddle() >= wall.muddle() - 1 }
+
+  after = wall.step(direction) else return
+  muddle_after_two_changes(wall.squares, after.squares, wall.mole.index(), after.mole.index())
+}
+
+proof fn muddle_after_two_changes(before: [Square], after: [Square], first: Size, second: Size) {
+  require before.size == after.size and first != second
+  require every i in 0..before.size { i == first or i == second or after[i] == before[i] }
+  claim muddle_of(after) - muddle_of(before)
+    == change_at(before, after, first) + change_at(before, after, second)
+
+  if before.is_empty() { return }
+  muddle_after_two_changes(before[..before.size - 1], after[..after.size - 1], first, second)
+}
+
+spec fn change_at(before: [Square], after: [Square], i: Size) -> Int {
+  if i < before.size and i < after.size {
+    distance(after[i], i) - distance(before[i], i)
+  } else {
+    0
+  }
 }
