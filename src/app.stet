@@ -2,7 +2,9 @@
 // screen.
 import ./attempt { Attempt, Outcome, is_move, outcome_of, restores_layers }
 import ./levels { Level, last_level, make_trench }
+import ./notebook { Entry, Notebook, Stars, TrenchId, has_only_changed }
 import ./route { followed, has_same_contents }
+import ./shortest { is_shortest, shortest_tunnel }
 import ./wall { Direction, Wall }
 
 pub type App {
@@ -13,21 +15,66 @@ pub type App {
   pub readonly outcome: Outcome? = none,
   // During a replay, how many pieces it has undone so far.
   pub readonly replayed: Size? = none,
-  // How many steps of the mole's own trail have been given away.
-  pub readonly hints: Size = 0,
+  pub readonly notebook: Notebook,
+  // While the tunnel is solved, one of the shortest that would have done.
+  shortest: List<Direction>? = none,
 }
   // However the player got here, the trench is the one that the screen's level and seed give.
   claim @attempt.trench == make_trench(@level, @seed)
-  claim @hints <= @attempt.trench.limit()
+  claim @hints() <= @attempt.trench.limit()
   claim if @replayed is some(pieces) { pieces < @attempt.tunnel.size }
+  claim (@shortest is not none) == restores_layers(@attempt.trench, @attempt.tunnel)
+  claim if @shortest is some(tunnel) { is_shortest(@attempt.trench, tunnel) }
+  claim @stars() >= stars_earned(self)
+  claim every method { keeps_score(self, old self) }
 
-pub fn App.new(level: Level, seed: u32) -> App {
+// What the tunnel is worth as it stands.
+spec fn stars_earned(app: App) -> Int {
+  if not restores_layers(app.attempt.trench, app.attempt.tunnel) { return 0 }
+  if app.hints() > 0 { return 1 }
+  if is_shortest(app.attempt.trench, app.attempt.tunnel) { 3 } else { 2 }
+}
+
+// Every trench has the most stars that it has earned, and no hint is ever forgotten.
+spec fn keeps_score(after: App, before: App) -> Bool {
+  every id: TrenchId {
+    after.notebook.entry(id).stars == max(
+      before.notebook.entry(id).stars,
+      if id == after.id() { stars_earned(after) } else { 0 },
+    ) and after.notebook.entry(id).hints >= before.notebook.entry(id).hints
+  }
+}
+
+// Starts this trench with no pieces.
+pub fn App.new(level: Level, seed: u32, take notebook: Notebook) -> App {
   claim never panics
   claim result.level == level and result.seed == seed and result.attempt.tunnel.is_empty()
-  claim result.outcome is none and result.replayed is none and result.hints == 0
+  claim result.outcome is none and result.replayed is none
+  claim identical(result.notebook.entries, notebook.entries)
   claim not result.attempt.is_accepted()
 
-  App { level, seed, attempt: Attempt.new(make_trench(level, seed)) }
+  App { level, seed, attempt: Attempt.new(make_trench(level, seed)), notebook }
+}
+
+fn App.id(self) -> TrenchId { TrenchId { level: @level, seed: @seed } }
+
+pub fn App.stars(self) -> Stars { @notebook.entry(@id()).stars }
+
+pub fn App.hints(self) -> Size { @notebook.entry(@id()).hints }
+
+// Returns the fewest pieces that solve the trench, while the tunnel solves it with more.
+pub fn App.fewer_pieces(self) -> Size? {
+  claim (result is not none)
+    == (restores_layers(@attempt.trench, @attempt.tunnel)
+      and not is_shortest(@attempt.trench, @attempt.tunnel))
+  claim if result is some(pieces) {
+    any tunnel: List<Direction> {
+      is_shortest(@attempt.trench, tunnel) and tunnel.size == pieces
+    }
+  }
+
+  fewest = (try @shortest).size
+  if fewest < @attempt.tunnel.size { fewest } else { none }
 }
 
 // The player is still in the same trench, and has the same hints.
@@ -35,7 +82,25 @@ spec fn is_same_puzzle(after: App, before: App) -> Bool {
   after.level == before.level
     and after.seed == before.seed
     and after.attempt.trench == before.attempt.trench
-    and after.hints == before.hints
+    and every id: TrenchId {
+      after.notebook.entry(id).hints == before.notebook.entry(id).hints
+    }
+}
+
+// Every change to the tunnel goes through here, so that the notebook misses none.
+fn App.change_tunnel(edit self, take attempt: Attempt, outcome: Outcome?) {
+  proved require attempt.trench == @attempt.trench
+  claim never panics
+  claim is_same_puzzle(self, old self)
+  claim @attempt == attempt and @outcome == outcome and @replayed is none
+
+  shortest = if attempt.is_accepted() { shortest_tunnel(attempt.trench) } else { none }
+  if shortest is some(best) {
+    stars: Stars = if @hints() > 0 { 1 } else if attempt.tunnel.size == best.size { 3 } else { 2 }
+    @notebook.award(@id(), stars)
+  }
+
+  (@attempt, @outcome, @replayed, @shortest) = (attempt, outcome, none, shortest)
 }
 
 pub fn App.extend(edit self, direction: Direction) {
@@ -51,8 +116,9 @@ pub fn App.extend(edit self, direction: Direction) {
     @second_view() == after
   }
 
-  @replayed = none
-  @outcome = @attempt.extend(direction)
+  var attempt = @attempt
+  outcome = attempt.extend(direction)
+  @change_tunnel(attempt, outcome)
 }
 
 pub fn App.lift(edit self) {
@@ -60,9 +126,9 @@ pub fn App.lift(edit self) {
   claim is_same_puzzle(self, old self) and @replayed is none and @outcome is none
   claim @attempt.tunnel == (old @attempt).tunnel[..max((old @attempt).tunnel.size - 1, 0)]
 
-  @replayed = none
-  @attempt.lift()
-  @outcome = none
+  var attempt = @attempt
+  attempt.lift()
+  @change_tunnel(attempt, none)
 }
 
 pub fn App.clear(edit self) {
@@ -70,17 +136,19 @@ pub fn App.clear(edit self) {
   claim is_same_puzzle(self, old self) and @replayed is none and @outcome is none
   claim @attempt.tunnel.is_empty()
 
-  @replayed = none
-  @attempt = Attempt.new(@attempt.trench)
-  @outcome = none
+  @change_tunnel(Attempt.new(@attempt.trench), none)
 }
 
 // A hint leaves the tunnel alone, since that may be on its way to another solution.
 pub fn App.give_hint(edit self) {
   claim never panics
-  claim self == App { ..old self, hints: min(old @hints + 1, @attempt.trench.limit()) }
+  claim self == App { ..old self, notebook: @notebook }
+  claim has_only_changed(@notebook, old @notebook, @id(), Entry {
+    stars: (old self).stars(),
+    hints: min((old self).hints() + 1, @attempt.trench.limit()),
+  })
 
-  if @hints < @attempt.trench.limit() { @hints += 1 }
+  @notebook.add_hint(@id())
 }
 
 // Undoes the tunnel again from its start, a piece at a time, or cuts that short.
@@ -121,7 +189,7 @@ pub fn App.second_view(self) -> Wall {
 // A new game of the same level, from the first seed after the old one that gives a different wall.
 spec fn is_next_trench(after: App, before: App) -> Bool {
   after.level == before.level
-    and after == App.new(after.level, after.seed)
+    and after == App.new(after.level, after.seed, before.notebook)
     and after.attempt.trench.muddled != before.attempt.trench.muddled
     and every skipped: u32 {
       if skipped -% before.seed < after.seed -% before.seed {
@@ -139,7 +207,7 @@ pub fn App.replace_trench(edit self) {
   var seed = @seed +% 1
   while make_trench(@level, seed).muddled == @attempt.trench.muddled { seed +%= 1 }
 
-  self = App.new(@level, seed)
+  self = App.new(@level, seed, @notebook)
 }
 
 // Moves on from a solved trench. After the last level there are more of the same.
@@ -150,13 +218,17 @@ pub fn App.advance(edit self) {
   claim if not restores_layers((old @attempt).trench, (old @attempt).tunnel) {
     self == old self
   } else if old @level < last_level {
-    self == App.new(old @level + 1, old @seed)
+    self == App.new(old @level + 1, old @seed, old @notebook)
   } else {
     is_next_trench(self, old self)
   }
 
   if not @attempt.is_accepted() { return }
-  if @level == last_level { @replace_trench() } else { self = App.new(@level + 1, @seed) }
+  if @level == last_level {
+    @replace_trench()
+  } else {
+    self = App.new(@level + 1, @seed, @notebook)
+  }
 }
 
 // Clears the tunnel, lays another and presses Enter. It's here for its claim, which is about all

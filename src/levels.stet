@@ -27,6 +27,9 @@ pub fn mole_may_cross(level: Level) -> Bool {
   plans[level - 1].may_cross
 }
 
+// The most pieces that a tunnel may have on this level.
+pub fn piece_limit(level: Level) -> Size { plans[level - 1].steps }
+
 spec fn follows_plan(trench: Trench, plan: Plan) -> Bool {
   trench.undisturbed.depth == plan.depth
     and trench.journey.size == plan.steps
@@ -40,7 +43,7 @@ const candidate_count = 40
 // The same level and seed always give the same trench.
 pub fn make_trench(level: Level, seed: u32) -> Trench {
   claim never panics
-  claim follows_plan(result, plans[level - 1])
+  claim follows_plan(result, plans[level - 1]) and result.limit() == piece_limit(level)
   claim mole_may_cross(level) or never_crosses(result.journey)
 
   plan = plans[level - 1]

@@ -8,6 +8,7 @@ import terminal
 import extra/term_ui as ui
 import ./app { App }
 import ./levels { Level }
+import ./notebook { Notebook }
 import ./view
 
 // Retrace the tunnel of a mole that has muddled the layers of a dig.
@@ -40,7 +41,8 @@ fn run_on_screen(edit app: App) -> ui.Ending {
 
 fn main() -> u8 {
   options = cli.read<Options>("mole") catch e { return cli.report(e) }
-  var app = App.new(options.level, options.seed else u32(Random.below(random_seeds)))
+  var app =
+    App.new(options.level, options.seed else u32(Random.below(random_seeds)), Notebook.new())
   ending = run_on_screen(edit app) catch e {
     return io.report(1, "mole: can't use the terminal: {e}")
   }

@@ -1,6 +1,8 @@
 // A plain version of the game, written from SPEC.md and NOTES.md, for the screen to be compared
-// with. It takes each trench from the real code, but works out all that happens in it by itself.
+// with. It takes each trench and its fewest pieces from the real code, but works out all that
+// happens in it by itself.
 import ./levels { make_trench }
+import ./shortest { shortest_tunnel }
 import ./sketch { sketch }
 
 // A wall is a sketch, and a route is the keys that lay it.
@@ -10,7 +12,9 @@ pub data Model {
   found: Text,
   trail: Text,
   tunnel: Text = "",
-  hints: Int = 0,
+  // These have an entry for each level and seed.
+  hints_taken: Map<(Int, u32), Int> = Map(),
+  best_stars: Map<(Int, u32), Int> = Map(),
   replayed: Int? = none,
   refusal: Text = "",
   columns: Int = 80,
@@ -64,6 +68,19 @@ pub fn Model.is_solved_by(self, route: Str) -> Bool {
   true
 }
 
+pub fn Model.hints(self) -> Int { @hints_taken.get((@level, @seed)) else 0 }
+
+pub fn Model.stars(self) -> Int { @best_stars.get((@level, @seed)) else 0 }
+
+// The search is proved, and a plain one would take too long.
+pub fn Model.fewest(self) -> Int { shortest_tunnel(make_trench(@level, @seed)).size }
+
+fn Model.score(edit self) {
+  if not @is_solved_by(@tunnel) { return }
+  earned = if @hints() > 0 { 1 } else if @tunnel.size > @fewest() { 2 } else { 3 }
+  @best_stars[(@level, @seed)] = max(@stars(), earned)
+}
+
 fn Model.lay(edit self, key: u8) {
   if @tunnel.bytes.last() is some(last) and stride(last) == -stride(key) {
     _ = @tunnel.pop()
@@ -80,7 +97,9 @@ fn Model.lay(edit self, key: u8) {
 }
 
 fn Model.deal(edit self, level: Int, seed: u32) {
-  self = Model { ..Model(level, seed), columns: @columns, rows: @rows }
+  fresh = Model(level, seed)
+  (@level, @seed, @found, @trail) = (level, seed, fresh.found, fresh.trail)
+  (@tunnel, @replayed, @refusal) = ("", none, "")
 }
 
 fn Model.deal_another(edit self) {
@@ -100,13 +119,15 @@ pub fn Model.press(edit self, key: u8) {
     'u' => _ = @tunnel.pop()
     'c' => @tunnel = ""
     ' ' => @replayed = if @replayed is none and @tunnel != "" { 0 } else { none }
-    'h' => @hints = min(@hints + 1, @trail.size)
+    'h' => @hints_taken[(@level, @seed)] = min(@hints() + 1, @trail.size)
     'n' => @deal_another()
     '\r' if @is_solved_by(@tunnel) => {
       if @level < 8 { @deal(@level + 1, @seed) } else { @deal_another() }
     }
     else => {}
   }
+
+  @score()
 }
 
 pub fn Model.pass_a_beat(edit self) {

@@ -4,6 +4,7 @@ import extra/tui { Frame, Key, Mods, Run, Style }
 import ./app { App }
 import ./attempt { Attempt }
 import ./levels { Level, last_level, mole_may_cross }
+import ./notebook { most_stars }
 import ./picture { picture_columns, picture_rows }
 import ./wall { Direction, Layer, opposite }
 
@@ -23,6 +24,7 @@ const replay_beat = 450ms
 const bold = Style { bold: true }
 const dim = Style { dim: true }
 const good = Style { color: :green, bold: true }
+const gold = Style { color: :yellow }
 const warning = Style { color: :yellow, bold: true }
 
 data Control { key: Key, letter: Char, arrow: Str }
@@ -86,6 +88,7 @@ fn is_backspace_pressed() -> Bool {
 fn page(app: App) {
   ui.row(() => {
     ui.label("Where the Mole Went", style: bold, width: :fill)
+    ui.label("★".repeat(app.stars()) + "☆".repeat(most_stars - app.stars()) + "  ", style: gold)
     ui.label("Level {app.level} of {last_level}, seed {app.seed}", style: dim)
   })
 
@@ -100,7 +103,12 @@ fn page(app: App) {
   ui.styled_text([message(app)])
   ui.spacer()
   key_help([("Arrows", "lay a piece"), ("Backspace", "lift one"), ("c", "clear")])
-  key_help([("Space", "watch it undone"), ("h", "hint"), ("n", "new trench"), ("q", "quit")])
+  key_help([
+    ("Space", "watch it undone"),
+    ("h", "hint (costs stars)"),
+    ("n", "new trench"),
+    ("q", "quit"),
+  ])
 }
 
 fn both_views(edit frame: Frame, app: App) {
@@ -137,8 +145,8 @@ fn pieces(app: App) {
 }
 
 fn paw_prints(app: App) {
-  if app.hints == 0 { return ui.label("") }
-  prints = arrows(app.attempt.trench.trail()[..app.hints])
+  if app.hints() == 0 { return ui.label("") }
+  prints = arrows(app.attempt.trench.trail()[..app.hints()])
   ui.label("Paw prints".pad_end(label_columns) + prints, style: Style { color: :cyan })
 }
 
@@ -168,7 +176,12 @@ fn message(app: App) -> Run {
       "Press Enter for the next level."
     }
 
-    return Run { text: "Solved! Every find is back in its own layer.\n{next}", style: good }
+    shorter =
+      app.fewer_pieces().map(fewest => " It can be done in {fewest.with_noun("piece", "pieces")}.")
+    return Run {
+      text: "Solved! Every find is back in its own layer.{shorter else ""}\n{next}",
+      style: good,
+    }
   }
 
   if app.outcome is some(:hit_stone) {

@@ -1,5 +1,6 @@
 // A Session runs the view with no terminal.
 import ./model { Model, has_tick }
+import ./notebook { Notebook }
 
 const up = "\x1b[A"
 const down = "\x1b[B"
@@ -11,7 +12,7 @@ type Game { app: App, session: ui.Session, columns: Int = 80, rows: Int = 24 }
 
 // Level 1 with seed 1 is solved by left, up, right, up.
 fn Game.new(level: Int = 1, seed: u32 = 1) -> Game {
-  Game { app: App.new(level, seed), session: ui.Session.new((80, 24)) }
+  Game { app: App.new(level, seed, Notebook.new()), session: ui.Session.new((80, 24)) }
 }
 
 // Types these keys, and returns the text on the screen.
@@ -144,16 +145,18 @@ test "the message says what the last piece did, or why a piece was refused" {
   expect screen_after(keys).replace("\n", " ").contains(text)
 }
 
+fn with_three_stars(screen: Str) -> Text { screen.replace("☆☆☆", "★★★") }
+
 test "Enter moves on only from a solved trench" {
   expect screen_after("awd\r") == screen_after("awd")
-  expect screen_after("awdwu\r") == screen_after("awd")
+  expect screen_after("awdwu\r") == with_three_stars(screen_after("awd"))
   expect screen_after("awdw\r").contains("Level 2 of 8, seed 1")
 }
 
 test "a solved tunnel can still be changed" {
-  expect screen_after("awdws") == screen_after("awd")
-  expect screen_after("awdw{each("u", backspace)}") == screen_after("awd")
-  expect screen_after("awdwc") == screen_after("")
+  expect screen_after("awdws") == with_three_stars(screen_after("awd"))
+  expect screen_after("awdw{each("u", backspace)}") == with_three_stars(screen_after("awd"))
+  expect screen_after("awdwc") == with_three_stars(screen_after(""))
 }
 
 test "a tunnel with pieces to spare is accepted, whether or not the mole went that way" {
@@ -257,9 +260,56 @@ test "each h gives away one more step of the trail, and leaves the tunnel alone"
   expect screen_after("hhhhhh").contains("Paw prints    ← ↑ → ↑\n")
 }
 
-test "hints outlast a cleared tunnel, but not the trench" {
+test "hints outlast a cleared tunnel, and don't go with the player to another trench" {
   expect screen_after("hac").contains("Paw prints    ←\n")
   expect not screen_after(each("hn", "hawdw\r")).contains("Paw prints")
+}
+
+fn top_line(screen: Str) -> Text { copy screen.lines()[0] }
+
+test "a shortest tunnel earns three stars, and a later hint takes none away" {
+  var game = Game()
+  expect top_line(game.press("")).contains("☆☆☆")
+  solved = game.press("awdw")
+  expect top_line(solved).contains("★★★") and not solved.contains("It can be done in")
+  hinted = game.press("h")
+  expect top_line(hinted).contains("★★★") and hinted.contains("Paw prints    ←\n")
+}
+
+test "after a hint, even a shortest tunnel earns one star" {
+  expect top_line(screen_after(each("hawdw", "awdhw", "hcawdw", "hawdwcawdw"))).contains("★☆☆")
+}
+
+const long_way = "wwwdssawwdwasdsasddwwddw"  // These solve level 8 with seed 1.
+const short_way = "wwwdssdwwasawdwdsddw"
+
+test "a longer tunnel earns two stars, and a trench keeps its best" {
+  var game = Game(8)
+  long = game.press(long_way)
+  expect top_line(long).contains("★★☆") and long.contains("It can be done in 20 pieces.")
+  expect long.contains("Press Enter for another like it.") and not long.contains("…")
+  short = game.press("c{short_way}")
+  expect top_line(short).contains("★★★") and not short.contains("It can be done in")
+  expect game.press("c{long_way}") == long.replace("★★☆", "★★★")
+}
+
+test "a hint between two tunnels leaves two stars, however short the second is" {
+  var game = Game(8)
+  expect top_line(game.press("{long_way}hc{short_way}")).contains("★★☆")
+}
+
+test "a spare piece keeps the stars, and the message gives the fewest pieces" {
+  var game = Game(3)
+  solved = game.press("wdssdsdwww")
+  expect solved.contains("Pieces 10/11") and top_line(solved).contains("★★★")
+  spare = game.press("a")
+  expect spare.contains("Pieces 11/11") and top_line(spare).contains("★★★")
+  expect spare.contains("Solved!") and spare.contains("It can be done in 10 pieces.")
+  expect game.press("u") == solved
+}
+
+test "the key help says that a hint costs stars" {
+  expect screen_after("").contains("h hint (costs stars)")
 }
 
 test "the player is told when the mole may have crossed its tunnel" {
@@ -405,7 +455,8 @@ fn read_route(screen: Str, label: Str) -> Text {
 }
 
 fn expect_screen(screen: Str, model: Model) {
-  expect screen.contains("Level {model.level} of 8, seed {model.seed}\n")
+  stars = ["☆☆☆", "★☆☆", "★★☆", "★★★"][model.stars()]
+  expect screen.lines()[0].ends_with("{stars}  Level {model.level} of 8, seed {model.seed}")
   expect read_wall(screen, 0) == model.found
   expect read_wall(screen, 45) == model.second_view()
   for row, line in layer_rows(screen) {
@@ -423,10 +474,16 @@ fn expect_screen(screen: Str, model: Model) {
 
   expect screen.contains("Pieces {model.tunnel.size}/{model.trail.size} ")
   expect read_route(screen, "Pieces") == model.tunnel
-  expect read_route(screen, "Paw prints") == model.trail[..model.hints]
+  expect read_route(screen, "Paw prints") == model.trail[..model.hints()]
 
   is_solved = model.is_solved_by(model.tunnel)
   expect screen.contains("Solved!") == is_solved
+  if is_solved and model.fewest() < model.tunnel.size {
+    expect screen.contains("It can be done in {model.fewest()} pieces.")
+  } else {
+    expect not screen.contains("It can be done in")
+  }
+
   for refusal in ["The trench ends there.", "A stone is in the way."] {
     expect screen.contains(refusal) == (model.refusal == refusal and not is_solved)
   }
