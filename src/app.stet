@@ -16,6 +16,7 @@ pub type App {
   // During a replay, how many pieces it has undone so far.
   pub readonly replayed: Size? = none,
   pub readonly notebook: Notebook,
+  pub readonly is_page_open: Bool = false,
   // While the tunnel is solved, one of the shortest that would have done.
   shortest: List<Direction>? = none,
 }
@@ -49,7 +50,7 @@ spec fn keeps_score(after: App, before: App) -> Bool {
 pub fn App.new(level: Level, seed: u32, take notebook: Notebook) -> App {
   claim never panics
   claim result.level == level and result.seed == seed and result.attempt.tunnel.is_empty()
-  claim result.outcome is none and result.replayed is none
+  claim result.outcome is none and result.replayed is none and not result.is_page_open
   claim identical(result.notebook.entries, notebook.entries)
   claim not result.attempt.is_accepted()
 
@@ -173,6 +174,14 @@ pub fn App.continue_replay(edit self) {
 
   pieces = @replayed else return
   @replayed = if pieces + 1 < @attempt.tunnel.size { pieces + 1 } else { none }
+}
+
+// Opens or closes the notebook's page.
+pub fn App.toggle_page(edit self) {
+  claim never panics
+  claim self == App { ..old self, is_page_open: not old @is_page_open, replayed: none }
+
+  (@is_page_open, @replayed) = (not @is_page_open, none)
 }
 
 spec fn App.undone_pieces(self) -> Int { @replayed else @attempt.tunnel.size }

@@ -17,6 +17,7 @@ pub data Model {
   best_stars: Map<(Int, u32), Int> = Map(),
   replayed: Int? = none,
   refusal: Text = "",
+  is_page_open: Bool = false,
   columns: Int = 80,
   rows: Int = 24,
 }
@@ -113,6 +114,8 @@ pub fn Model.is_waiting(self) -> Bool { @columns < 80 or @rows < @needed_rows() 
 
 pub fn Model.press(edit self, key: u8) {
   if @is_waiting() { return }
+  if key == '\t' { (@is_page_open, @replayed) = (not @is_page_open, none) }
+  if @is_page_open { return }
   if "wasduc".has(key) { (@replayed, @refusal) = (none, "") }
   match key {
     'w' | 'a' | 's' | 'd' => @lay(key)

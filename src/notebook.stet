@@ -50,3 +50,11 @@ pub fn Notebook.add_hint(edit self, id: TrenchId) {
     @entries[id] = Entry { ..entry, hints: entry.hints + 1 }
   }
 }
+
+pub data Tally { solved: Int, stars: Int }
+
+// Counts a level's solved trenches, and adds up their stars.
+pub fn Notebook.tally(self, level: Level) -> Tally {
+  stars = @entries.filter_map((id, entry) => if id.level == level { entry.stars } else { none })
+  Tally { solved: stars.count(each => each > 0), stars: stars.sum() }
+}

@@ -13,7 +13,7 @@ const gutter_columns = 10
 const second_view_column = picture_columns + gutter_columns
 const screen_columns = second_view_column + picture_columns
 
-// The rows that the page needs, apart from the pictures.
+// The rows that the screen needs, apart from the pictures.
 const text_rows = 10
 
 // The hints line up under the pieces.
@@ -52,16 +52,22 @@ pub fn show(edit app: App, columns: Int, rows: Int) {
     )
   }
 
-  handle_keys(edit app)
+  if ui.is_pressed(:tab) { app.toggle_page() }
+  if not app.is_page_open { handle_trench_keys(edit app) }
   if app.replayed is not none and ui.every("replay", replay_beat) { app.continue_replay() }
   ui.row(height: :fill, () => {
     ui.spacer()
-    ui.column(width: :fixed(screen_columns), () => page(app))
+    ui.column(width: :fixed(screen_columns), () => {
+      top_line(app)
+      ui.label("")
+      if app.is_page_open { notebook_page(app) } else { trench_screen(app) }
+    })
+
     ui.spacer()
   })
 }
 
-fn handle_keys(edit app: App) {
+fn handle_trench_keys(edit app: App) {
   for direction in Direction.all {
     keys = control(direction)
     if ui.is_pressed(keys.key) or is_letter_pressed(keys.letter) { app.extend(direction) }
@@ -85,14 +91,35 @@ fn is_backspace_pressed() -> Bool {
   ui.is_pressed(:backspace) or is_letter_pressed('h', mods: :ctrl)
 }
 
-fn page(app: App) {
+fn top_line(app: App) {
   ui.row(() => {
     ui.label("Where the Mole Went", style: bold, width: :fill)
-    ui.label("★".repeat(app.stars()) + "☆".repeat(most_stars - app.stars()) + "  ", style: gold)
+    stars = "★".repeat(app.stars()) + "☆".repeat(most_stars - app.stars())
+    ui.label("{stars}  ", style: gold)
     ui.label("Level {app.level} of {last_level}, seed {app.seed}", style: dim)
   })
+}
 
+fn notebook_page(app: App) {
+  ui.label("Field notebook", style: bold)
+  for level in 1..=last_level { level_line(app, level) }
   ui.label("")
+  ui.label("A solved tunnel earns three stars if no shorter one solves the trench, or else")
+  ui.label("two. It earns only one if you've ever taken a hint in that trench.")
+  ui.label("Each trench keeps the most stars that it has earned.")
+  ui.spacer()
+  key_help([("Tab", "close the notebook"), ("q", "quit")])
+}
+
+fn level_line(app: App, level: Level) {
+  tally = app.notebook.tally(level)
+  solved = "{tally.solved} solved".pad_start(15)
+  stars = "{tally.stars}".pad_start(9) + if tally.stars == 1 { " star " } else { " stars" }
+  (mark, style) = if level == app.level { (">", bold) } else { (" ", Style {}) }
+  ui.label("{mark} Level {level}{solved}{stars}", style: style)
+}
+
+fn trench_screen(app: App) {
   ui.canvas(height: :fixed(1 + picture_rows(app.attempt.trench.muddled)), (edit frame) => {
     both_views(edit frame, app)
   })
@@ -102,7 +129,12 @@ fn page(app: App) {
   ui.label("")
   ui.styled_text([message(app)])
   ui.spacer()
-  key_help([("Arrows", "lay a piece"), ("Backspace", "lift one"), ("c", "clear")])
+  key_help([
+    ("Arrows", "lay a piece"),
+    ("Backspace", "lift one"),
+    ("c", "clear"),
+    ("Tab", "notebook"),
+  ])
   key_help([
     ("Space", "watch it undone"),
     ("h", "hint (costs stars)"),

@@ -94,7 +94,7 @@ test "Ctrl-H is Backspace with Caps Lock on too, and not a hint" {
 
 test "every capital does just what its small letter does, whatever is going on" {
   var small = Game(), capital = Game()
-  earlier = each("", "w", "aw ", "awdw")
+  earlier = each("", "w", "aw ", "awdw", "aw\t")
   _ = small.press(earlier)
   _ = capital.press(earlier)
 
@@ -265,19 +265,19 @@ test "hints outlast a cleared tunnel, and don't go with the player to another tr
   expect not screen_after(each("hn", "hawdw\r")).contains("Paw prints")
 }
 
-fn top_line(screen: Str) -> Text { copy screen.lines()[0] }
+fn first_line(screen: Str) -> Text { copy screen.lines()[0] }
 
 test "a shortest tunnel earns three stars, and a later hint takes none away" {
   var game = Game()
-  expect top_line(game.press("")).contains("☆☆☆")
+  expect first_line(game.press("")).contains("☆☆☆")
   solved = game.press("awdw")
-  expect top_line(solved).contains("★★★") and not solved.contains("It can be done in")
+  expect first_line(solved).contains("★★★") and not solved.contains("It can be done in")
   hinted = game.press("h")
-  expect top_line(hinted).contains("★★★") and hinted.contains("Paw prints    ←\n")
+  expect first_line(hinted).contains("★★★") and hinted.contains("Paw prints    ←\n")
 }
 
 test "after a hint, even a shortest tunnel earns one star" {
-  expect top_line(screen_after(each("hawdw", "awdhw", "hcawdw", "hawdwcawdw"))).contains("★☆☆")
+  expect first_line(screen_after(each("hawdw", "awdhw", "hcawdw", "hawdwcawdw"))).contains("★☆☆")
 }
 
 const long_way = "wwwdssawwdwasdsasddwwddw"  // These solve level 8 with seed 1.
@@ -286,30 +286,88 @@ const short_way = "wwwdssdwwasawdwdsddw"
 test "a longer tunnel earns two stars, and a trench keeps its best" {
   var game = Game(8)
   long = game.press(long_way)
-  expect top_line(long).contains("★★☆") and long.contains("It can be done in 20 pieces.")
+  expect first_line(long).contains("★★☆") and long.contains("It can be done in 20 pieces.")
   expect long.contains("Press Enter for another like it.") and not long.contains("…")
   short = game.press("c{short_way}")
-  expect top_line(short).contains("★★★") and not short.contains("It can be done in")
+  expect first_line(short).contains("★★★") and not short.contains("It can be done in")
   expect game.press("c{long_way}") == long.replace("★★☆", "★★★")
 }
 
 test "a hint between two tunnels leaves two stars, however short the second is" {
   var game = Game(8)
-  expect top_line(game.press("{long_way}hc{short_way}")).contains("★★☆")
+  expect first_line(game.press("{long_way}hc{short_way}")).contains("★★☆")
 }
 
 test "a spare piece keeps the stars, and the message gives the fewest pieces" {
   var game = Game(3)
   solved = game.press("wdssdsdwww")
-  expect solved.contains("Pieces 10/11") and top_line(solved).contains("★★★")
+  expect solved.contains("Pieces 10/11") and first_line(solved).contains("★★★")
   spare = game.press("a")
-  expect spare.contains("Pieces 11/11") and top_line(spare).contains("★★★")
+  expect spare.contains("Pieces 11/11") and first_line(spare).contains("★★★")
   expect spare.contains("Solved!") and spare.contains("It can be done in 10 pieces.")
   expect game.press("u") == solved
 }
 
-test "the key help says that a hint costs stars" {
-  expect screen_after("").contains("h hint (costs stars)")
+test "the key help mentions Tab, and that a hint costs stars" {
+  expect screen_after("").contains(each("Tab notebook", "h hint (costs stars)"))
+}
+
+// Returns the page's line for each level, with single spaces between its words.
+fn level_lines(screen: Str) -> List<Text> {
+  screen.lines()
+    .filter(line => line.starts_with("  Level ") or line.starts_with("> Level "))
+    .map(line => line.words().list().join(" "))
+}
+
+test "the page counts each level's solved trenches and their stars, and marks the present one" {
+  lines = level_lines(screen_after("awdwnhsdwwnh\t"))
+  expect lines[0] == "> Level 1 2 solved 4 stars"
+  expect lines[1..] == List.filled_by(7, i => "Level {i + 2} 0 solved 0 stars")
+}
+
+test "a trench counts once on the page, however often it's solved" {
+  var game = Game(8)
+  screen = game.press("{long_way}c{short_way}c{long_way}\t")
+  expect level_lines(screen)[7] == "> Level 8 1 solved 3 stars"
+}
+
+test "Tab closes the page again, and opening it ends a replay" {
+  expect screen_after("aw{each("", " ")}\t\t") == screen_after("aw")
+}
+
+test "the trench's keys do nothing on the page, and aren't kept for later" {
+  var game = Game()
+  page = game.press("awdw\t")
+  for key in [
+    "w",
+    "a",
+    "s",
+    "d",
+    up,
+    down,
+    left,
+    right,
+    backspace,
+    "\x08",
+    "u",
+    "c",
+    " ",
+    "h",
+    "n",
+    "\r",
+  ] {
+    expect game.press(key) == page
+  }
+
+  expect game.press("\t") == screen_after("awdw")
+}
+
+test "the page fits the smallest terminal that any level needs, and says how stars are earned" {
+  var game = Game()
+  _ = game.resize(80, 18)
+  screen = game.press("\t")
+  expect level_lines(screen).size == 8 and not screen.contains("…")
+  expect screen.contains("three stars if no shorter one") and screen.contains("q quit")
 }
 
 test "the player is told when the mole may have crossed its tunnel" {
@@ -387,7 +445,7 @@ test "a replay stands still while the terminal is too small, and goes on from th
 test "q quits whatever is going on, even if the terminal is too small" {
   var game = Game()
   game.set_size(each((80, 24), (40, 10)))
-  _ = game.press(each("", "aw", "aw ", "h", "awdw", "awdw\r", "n", "awuc"))
+  _ = game.press(each("", "aw", "aw ", "h", "awdw", "awdw\r", "n", "awuc", "\t"))
   expect not game.session.has_quit()
   _ = game.press("q")
   expect game.session.has_quit()
@@ -454,9 +512,20 @@ fn read_route(screen: Str, label: Str) -> Text {
     .join("")
 }
 
+fn expect_page(screen: Str, model: Model) {
+  expect layer_rows(screen).is_empty()
+  expect level_lines(screen) == List.filled_by(8, i => {
+    var solved = 0, stars = 0
+    for (level, _), best in model.best_stars {
+      if level == i + 1 { (solved, stars) = (solved + 1, stars + best) }
+    }
+
+    mark = if i + 1 == model.level { "> " } else { "" }
+    "{mark}Level {i + 1} {solved} solved {stars.with_noun("star", "stars")}"
+  })
+}
+
 fn expect_screen(screen: Str, model: Model) {
-  stars = ["☆☆☆", "★☆☆", "★★☆", "★★★"][model.stars()]
-  expect screen.lines()[0].ends_with("{stars}  Level {model.level} of 8, seed {model.seed}")
   expect read_wall(screen, 0) == model.found
   expect read_wall(screen, 45) == model.second_view()
   for row, line in layer_rows(screen) {
@@ -507,6 +576,13 @@ fn Game.press_with(edit self, edit model: Model, keys: Str) {
   if model.is_waiting() {
     expect screen.trim()
       == "Make the terminal at least 80 by {model.needed_rows()}, or press q to quit."
+    return
+  }
+
+  stars = ["☆☆☆", "★☆☆", "★★☆", "★★★"][model.stars()]
+  expect first_line(screen).ends_with("{stars}  Level {model.level} of 8, seed {model.seed}")
+  if model.is_page_open {
+    expect_page(screen, model)
   } else {
     expect_screen(screen, model)
     expect_tunnel(screen, @app.attempt)
@@ -533,6 +609,7 @@ type Action =
   | enter
   | replace
   | solve
+  | tab
   | shrink
   | resize(Columns, Rows)
 
@@ -554,6 +631,7 @@ test "the screen agrees with a plain model, whatever the player does" (
       :hint => "h"
       :enter => "\r"
       :replace => "n"
+      :tab => "\t"
       :solve => {
         var pieces = 1
         while not model.is_solved_by(model.trail[..pieces]) { pieces += 1 }
@@ -610,8 +688,9 @@ test "nothing in a game changes while it can't be seen" (
   // The time and the keys may arrive before anything has been drawn at the new size.
   game.set_size((Int(columns), Int(rows)))
   game.session.advance(Duration.from_ms(waited_ms))
-  for keys in [typed[..], "\r", " ", "h", up, down, left, right, backspace, "c", "n"] {
-    if not layer_rows(game.press(keys)).is_empty() { return }
+  for keys in [typed[..], "\r", " ", "h", up, down, left, right, backspace, "c", "n", "\t"] {
+    screen = game.press(keys)
+    if not layer_rows(screen).is_empty() or not level_lines(screen).is_empty() { return }
     expect game.app == before
   }
 
