@@ -2,7 +2,7 @@
 // screen.
 import ./attempt { Attempt, Outcome, is_move, outcome_of, restores_layers }
 import ./levels { Level, last_level, make_trench }
-import ./notebook { Entry, Notebook, Stars, TrenchId, has_only_changed }
+import ./notebook { Bookmark, Entry, Notebook, Stars, TrenchId, has_only_changed, is_marked }
 import ./route { followed, has_same_contents }
 import ./shortest { is_shortest, shortest_tunnel }
 import ./wall { Direction, Wall }
@@ -27,7 +27,10 @@ pub type App {
   claim (@shortest is not none) == restores_layers(@attempt.trench, @attempt.tunnel)
   claim if @shortest is some(tunnel) { is_shortest(@attempt.trench, tunnel) }
   claim @stars() >= stars_earned(self)
-  claim every method { keeps_score(self, old self) }
+  claim every method { keeps_score(self, old @notebook) }
+  // The notebook always has the player's place, and going elsewhere leaves it there.
+  claim @notebook.bookmarks.get(@level) == @bookmark()
+  claim every method { is_marked(@notebook, old @notebook, @level, @bookmark()) }
 
 // What the tunnel is worth as it stands.
 spec fn stars_earned(app: App) -> Int {
@@ -37,25 +40,45 @@ spec fn stars_earned(app: App) -> Int {
 }
 
 // Every trench has the most stars that it has earned, and no hint is ever forgotten.
-spec fn keeps_score(after: App, before: App) -> Bool {
+spec fn keeps_score(after: App, before: Notebook) -> Bool {
   every id: TrenchId {
-    after.notebook.entry(id).stars == max(
-      before.notebook.entry(id).stars,
-      if id == after.id() { stars_earned(after) } else { 0 },
-    ) and after.notebook.entry(id).hints >= before.notebook.entry(id).hints
+    after.notebook.entry(id).stars
+        == max(before.entry(id).stars, if id == after.id() { stars_earned(after) } else { 0 })
+      and after.notebook.entry(id).hints >= before.entry(id).hints
   }
 }
 
-// Starts this trench with no pieces.
+// Starts this trench with no pieces, in place of the one that the player was last in at its level.
 pub fn App.new(level: Level, seed: u32, take notebook: Notebook) -> App {
   claim never panics
   claim result.level == level and result.seed == seed and result.attempt.tunnel.is_empty()
   claim result.outcome is none and result.replayed is none and not result.is_page_open
-  claim identical(result.notebook.entries, notebook.entries)
+  claim identical(result.notebook.entries, (old notebook).entries)
+  claim is_marked(result.notebook, old notebook, level, result.bookmark())
   claim not result.attempt.is_accepted()
 
+  notebook.mark(level, Bookmark { seed, tunnel: [] })
   App { level, seed, attempt: Attempt.new(make_trench(level, seed)), notebook }
 }
+
+// Goes back to the trench that the player was last in at this level, with the tunnel that they left
+// there. If they've never been there, it starts the trench of `first_seed`.
+pub fn App.resume(level: Level, first_seed: u32, take notebook: Notebook) -> App {
+  claim never panics
+  claim result.level == level
+  claim result.outcome is none and result.replayed is none and not result.is_page_open
+  claim result.bookmark()
+    == ((old notebook).bookmarks.get(level) else Bookmark { seed: first_seed, tunnel: [] })
+  claim is_marked(result.notebook, old notebook, level, result.bookmark())
+  claim keeps_score(result, old notebook)
+
+  bookmark = notebook.bookmarks.get(level) else return App.new(level, first_seed, notebook)
+  var app = App.new(level, bookmark.seed, notebook)
+  app.change_tunnel(bookmark.attempt(level) else panic("a bookmark's tunnel can be laid"), none)
+  app
+}
+
+fn App.bookmark(self) -> Bookmark { Bookmark { seed: @seed, tunnel: @attempt.tunnel } }
 
 fn App.id(self) -> TrenchId { TrenchId { level: @level, seed: @seed } }
 
@@ -101,6 +124,7 @@ fn App.change_tunnel(edit self, take attempt: Attempt, outcome: Outcome?) {
     @notebook.award(@id(), stars)
   }
 
+  @notebook.mark(@level, Bookmark { seed: @seed, tunnel: attempt.tunnel })
   (@attempt, @outcome, @replayed, @shortest) = (attempt, outcome, none, shortest)
 }
 
@@ -182,6 +206,13 @@ pub fn App.toggle_page(edit self) {
   claim self == App { ..old self, is_page_open: not old @is_page_open, replayed: none }
 
   (@is_page_open, @replayed) = (not @is_page_open, none)
+}
+
+pub fn App.go_to_level(edit self, level: Level) {
+  claim never panics
+  claim self == App.resume(level, old @seed, old @notebook)
+
+  self = App.resume(level, @seed, @notebook)
 }
 
 spec fn App.undone_pieces(self) -> Int { @replayed else @attempt.tunnel.size }

@@ -16,6 +16,17 @@ pub fn Attempt.new(take trench: Trench) -> Attempt {
   Attempt { trench, tunnel: [] }
 }
 
+// Puts back a tunnel that was laid earlier. Returns none if it's blocked or over the limit.
+pub fn Attempt.resume(take trench: Trench, take tunnel: List<Direction>) -> Attempt? {
+  claim never panics
+  claim (result is not none)
+    == (tunnel.size <= trench.limit() and followed(trench.muddled, tunnel) is not none)
+  claim if result is some(attempt) { attempt.trench == trench and attempt.tunnel == tunnel }
+
+  if tunnel.size > trench.limit() or follow(trench.muddled, tunnel) is none { return none }
+  Attempt { trench, tunnel }
+}
+
 // Returns the wall with the whole tunnel undone.
 pub fn Attempt.undone(self) -> Wall {
   claim never panics

@@ -17,6 +17,8 @@ pub data Model {
   best_stars: Map<(Int, u32), Int> = Map(),
   replayed: Int? = none,
   refusal: Text = "",
+  // The seed and the tunnel that each level was left with.
+  left_with: Map<Int, (u32, Text)> = Map(),
   is_page_open: Bool = false,
   columns: Int = 80,
   rows: Int = 24,
@@ -98,6 +100,7 @@ fn Model.lay(edit self, key: u8) {
 }
 
 fn Model.deal(edit self, level: Int, seed: u32) {
+  @left_with[@level] = (@seed, @tunnel)
   fresh = Model(level, seed)
   (@level, @seed, @found, @trail) = (level, seed, fresh.found, fresh.trail)
   (@tunnel, @replayed, @refusal) = ("", none, "")
@@ -108,6 +111,17 @@ fn Model.deal_another(edit self) {
   while @found == left { @deal(@level, @seed +% 1) }
 }
 
+pub fn Model.last_seed(self, level: Int) -> u32? {
+  if level == @level { @seed } else { @left_with.get(level).map(left => left.0) }
+}
+
+fn Model.go_to(edit self, level: Int) {
+  @left_with[@level] = (@seed, @tunnel)
+  (seed, tunnel) = copy (@left_with.get(level) else (@seed, Text()))
+  @deal(level, seed)
+  (@tunnel, @is_page_open) = (tunnel, false)
+}
+
 pub fn Model.needed_rows(self) -> Int { [18, 18, 20, 20, 22, 22, 24, 24][@level - 1] }
 
 pub fn Model.is_waiting(self) -> Bool { @columns < 80 or @rows < @needed_rows() }
@@ -115,7 +129,11 @@ pub fn Model.is_waiting(self) -> Bool { @columns < 80 or @rows < @needed_rows() 
 pub fn Model.press(edit self, key: u8) {
   if @is_waiting() { return }
   if key == '\t' { (@is_page_open, @replayed) = (not @is_page_open, none) }
-  if @is_page_open { return }
+  if @is_page_open {
+    if key is '1'..='8' { @go_to(Int(key - '0')) }
+    return
+  }
+
   if "wasduc".has(key) { (@replayed, @refusal) = (none, "") }
   match key {
     'w' | 'a' | 's' | 'd' => @lay(key)

@@ -1,5 +1,7 @@
 // What's remembered of the trenches that have been played.
-import ./levels { Level, piece_limit }
+import ./attempt { Attempt }
+import ./levels { Level, make_trench, piece_limit }
+import ./wall { Direction }
 
 pub const most_stars = 3
 pub type Stars = Int where 0 <= it <= most_stars
@@ -10,8 +12,20 @@ pub data TrenchId { level: Level, seed: u32 }
 // `hints` is how many steps of the mole's own trail have been given away.
 pub data Entry { stars: Stars = 0, hints: Size = 0 }
 
-pub type Notebook { pub readonly entries: Map<TrenchId, Entry> = Map() }
+// The trench that the player was last in at some level, and the tunnel that they left there.
+pub data Bookmark { seed: u32, tunnel: List<Direction> }
+
+pub type Notebook {
+  pub readonly entries: Map<TrenchId, Entry> = Map(),
+  pub readonly bookmarks: Map<Level, Bookmark> = Map(),
+}
   claim every id, entry in @entries { entry.hints <= piece_limit(id.level) }
+  claim every level, bookmark in @bookmarks { bookmark.attempt(level) is not none }
+
+// Returns none if the tunnel can't be laid in its trench.
+pub fn Bookmark.attempt(self, level: Level) -> Attempt? {
+  Attempt.resume(make_trench(level, @seed), @tunnel)
+}
 
 pub fn Notebook.new() -> Notebook { Notebook {} }
 
@@ -25,6 +39,7 @@ pub spec fn has_only_changed(
   entry: Entry,
 ) -> Bool {
   after.entry(id) == entry
+    and identical(after.bookmarks, before.bookmarks)
     and every other: TrenchId { other == id or after.entry(other) == before.entry(other) }
 }
 
@@ -49,6 +64,21 @@ pub fn Notebook.add_hint(edit self, id: TrenchId) {
   if entry.hints < piece_limit(id.level) {
     @entries[id] = Entry { ..entry, hints: entry.hints + 1 }
   }
+}
+
+// True if the player's place is now this one, and the other levels have the bookmarks that they
+// had.
+pub spec fn is_marked(after: Notebook, before: Notebook, level: Level, bookmark: Bookmark) -> Bool {
+  after.bookmarks.get(level) == bookmark and every other: Level {
+    other == level or after.bookmarks.get(other) == before.bookmarks.get(other)
+  }
+}
+
+pub fn Notebook.mark(edit self, level: Level, take bookmark: Bookmark) {
+  proved require bookmark.attempt(level) is not none
+  claim is_marked(self, old self, level, bookmark) and identical(@entries, old @entries)
+
+  @bookmarks[level] = bookmark
 }
 
 pub data Tally { solved: Int, stars: Int }

@@ -53,7 +53,7 @@ pub fn show(edit app: App, columns: Int, rows: Int) {
   }
 
   if ui.is_pressed(:tab) { app.toggle_page() }
-  if not app.is_page_open { handle_trench_keys(edit app) }
+  if app.is_page_open { handle_page_keys(edit app) } else { handle_trench_keys(edit app) }
   if app.replayed is not none and ui.every("replay", replay_beat) { app.continue_replay() }
   ui.row(height: :fill, () => {
     ui.spacer()
@@ -65,6 +65,12 @@ pub fn show(edit app: App, columns: Int, rows: Int) {
 
     ui.spacer()
   })
+}
+
+fn handle_page_keys(edit app: App) {
+  for level in 1..=last_level {
+    if ui.is_pressed(:char(Char('0' + u8(level)))) { app.go_to_level(level) }
+  }
 }
 
 fn handle_trench_keys(edit app: App) {
@@ -108,7 +114,7 @@ fn notebook_page(app: App) {
   ui.label("two. It earns only one if you've ever taken a hint in that trench.")
   ui.label("Each trench keeps the most stars that it has earned.")
   ui.spacer()
-  key_help([("Tab", "close the notebook"), ("q", "quit")])
+  key_help([("1 to 8", "go to that level"), ("Tab", "close the notebook"), ("q", "quit")])
 }
 
 fn level_line(app: App, level: Level) {
@@ -116,7 +122,8 @@ fn level_line(app: App, level: Level) {
   solved = "{tally.solved} solved".pad_start(15)
   stars = "{tally.stars}".pad_start(9) + if tally.stars == 1 { " star " } else { " stars" }
   (mark, style) = if level == app.level { (">", bold) } else { (" ", Style {}) }
-  ui.label("{mark} Level {level}{solved}{stars}", style: style)
+  seed = app.notebook.bookmarks.get(level).map(bookmark => "     seed {bookmark.seed}")
+  ui.label("{mark} Level {level}{solved}{stars}{seed else ""}", style: style)
 }
 
 fn trench_screen(app: App) {

@@ -321,14 +321,14 @@ fn level_lines(screen: Str) -> List<Text> {
 
 test "the page counts each level's solved trenches and their stars, and marks the present one" {
   lines = level_lines(screen_after("awdwnhsdwwnh\t"))
-  expect lines[0] == "> Level 1 2 solved 4 stars"
+  expect lines[0] == "> Level 1 2 solved 4 stars seed 3"
   expect lines[1..] == List.filled_by(7, i => "Level {i + 2} 0 solved 0 stars")
 }
 
 test "a trench counts once on the page, however often it's solved" {
   var game = Game(8)
   screen = game.press("{long_way}c{short_way}c{long_way}\t")
-  expect level_lines(screen)[7] == "> Level 8 1 solved 3 stars"
+  expect level_lines(screen)[7] == "> Level 8 1 solved 3 stars seed 1"
 }
 
 test "Tab closes the page again, and opening it ends a replay" {
@@ -360,6 +360,56 @@ test "the trench's keys do nothing on the page, and aren't kept for later" {
   }
 
   expect game.press("\t") == screen_after("awdw")
+}
+
+test "a digit on the page goes to that level, and each level keeps its trench and its tunnel" {
+  var game = Game()
+  page = game.press("awdwnhsdww\t")
+  expect level_lines(page)[0] == "> Level 1 2 solved 4 stars seed 2"
+  expect level_lines(page)[1..] == List.filled_by(7, i => "Level {i + 2} 0 solved 0 stars")
+  expect game.press("ahnc\r") == page
+
+  third = game.press("3")
+  expect third.contains("Level 3 of 8, seed 2\n") and third.contains("Pieces 0/11")
+  first = game.press("ss\t1")
+  expect first.contains("★☆☆  Level 1 of 8, seed 2\n") and first.contains("Solved!")
+  expect first.contains("Pieces 4/4    ↓ → ↑ ↑\nPaw prints    ↓\n")
+  again = game.press("\t3")
+  expect again.contains("Level 3 of 8, seed 2\n") and again.contains("Pieces 2/11   ↓ ↓ ·")
+}
+
+test "the present level's digit only closes the page" {
+  expect screen_after("haw\t1") == screen_after("haw")
+}
+
+test "off the page digits do nothing, and on it 0 and 9 don't" {
+  expect screen_after("aw{each(0..10)}") == screen_after("aw")
+  expect screen_after("aw\t{each(0, 9)}") == screen_after("aw\t")
+}
+
+test "Enter starts the next level afresh, in place of the trench that was left there" {
+  var game = Game()
+  expect game.press("awdw\rhdss\t1\r") == screen_after("awdw\rh")
+  expect game.press("n\t1\r") == screen_after("awdw\rh")
+  expect level_lines(game.press("\t"))[1] == "> Level 2 0 solved 0 stars seed 1"
+}
+
+test "a longer tunnel that's come back to still gives the fewest pieces" {
+  var game = Game(8)
+  before = game.press(long_way)
+  expect game.press("\t1\t8") == before
+}
+
+test "a digit may lead to a trench that's too deep for the terminal, and then the game waits" {
+  var game = Game()
+  _ = game.resize(80, 18)
+  expect level_lines(game.press("\t")).size == 8
+  for keys in ["8", "\t", "1"] {
+    expect game.press(keys).trim() == "Make the terminal at least 80 by 24, or press q to quit."
+  }
+
+  screen = game.resize(80, 24)
+  expect screen.contains("Level 8 of 8, seed 1\n") and screen.contains("Pieces 0/24")
 }
 
 test "the page fits the smallest terminal that any level needs, and says how stars are earned" {
@@ -521,7 +571,8 @@ fn expect_page(screen: Str, model: Model) {
     }
 
     mark = if i + 1 == model.level { "> " } else { "" }
-    "{mark}Level {i + 1} {solved} solved {stars.with_noun("star", "stars")}"
+    seed = model.last_seed(i + 1).map(last => " seed {last}") else ""
+    "{mark}Level {i + 1} {solved} solved {stars.with_noun("star", "stars")}{seed}"
   })
 }
 
@@ -610,6 +661,8 @@ type Action =
   | replace
   | solve
   | tab
+  | digit(Level)
+  | visit(Level)
   | shrink
   | resize(Columns, Rows)
 
@@ -632,6 +685,8 @@ test "the screen agrees with a plain model, whatever the player does" (
       :enter => "\r"
       :replace => "n"
       :tab => "\t"
+      :digit(number) => "{number}"
+      :visit(number) => if model.is_page_open { "{number}" } else { "\t{number}" }
       :solve => {
         var pieces = 1
         while not model.is_solved_by(model.trail[..pieces]) { pieces += 1 }
@@ -688,7 +743,7 @@ test "nothing in a game changes while it can't be seen" (
   // The time and the keys may arrive before anything has been drawn at the new size.
   game.set_size((Int(columns), Int(rows)))
   game.session.advance(Duration.from_ms(waited_ms))
-  for keys in [typed[..], "\r", " ", "h", up, down, left, right, backspace, "c", "n", "\t"] {
+  for keys in [typed[..], "\r", " ", "h", up, down, left, right, backspace, "c", "n", "\t", "1"] {
     screen = game.press(keys)
     if not layer_rows(screen).is_empty() or not level_lines(screen).is_empty() { return }
     expect game.app == before
