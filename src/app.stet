@@ -29,7 +29,7 @@ pub type App {
   claim @stars() >= stars_earned(self)
   claim every method { keeps_score(self, old @notebook) }
   // The notebook always has the player's place, and going elsewhere leaves it there.
-  claim @notebook.bookmarks.get(@level) == @bookmark()
+  claim @notebook.present_level == @level and @notebook.bookmarks.get(@level) == @bookmark()
   claim every method { is_marked(@notebook, old @notebook, @level, @bookmark()) }
 
 // What the tunnel is worth as it stands.

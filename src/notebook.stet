@@ -1,4 +1,5 @@
 // What's remembered of the trenches that have been played.
+import bytes { Bytes }
 import ./attempt { Attempt }
 import ./levels { Level, make_trench, piece_limit }
 import ./wall { Direction }
@@ -18,9 +19,14 @@ pub data Bookmark { seed: u32, tunnel: List<Direction> }
 pub type Notebook {
   pub readonly entries: Map<TrenchId, Entry> = Map(),
   pub readonly bookmarks: Map<Level, Bookmark> = Map(),
+  // The level that the player was last in, unless the notebook is new.
+  pub readonly present_level: Level? = none,
 }
   claim every id, entry in @entries { entry.hints <= piece_limit(id.level) }
   claim every level, bookmark in @bookmarks { bookmark.attempt(level) is not none }
+  claim if @present_level is some(level) { @bookmarks.has(level) }
+
+pub Notebook is Bytes { is_saved = true }
 
 // Returns none if the tunnel can't be laid in its trench.
 pub fn Bookmark.attempt(self, level: Level) -> Attempt? {
@@ -40,6 +46,7 @@ pub spec fn has_only_changed(
 ) -> Bool {
   after.entry(id) == entry
     and identical(after.bookmarks, before.bookmarks)
+    and after.present_level == before.present_level
     and every other: TrenchId { other == id or after.entry(other) == before.entry(other) }
 }
 
@@ -69,7 +76,7 @@ pub fn Notebook.add_hint(edit self, id: TrenchId) {
 // True if the player's place is now this one, and the other levels have the bookmarks that they
 // had.
 pub spec fn is_marked(after: Notebook, before: Notebook, level: Level, bookmark: Bookmark) -> Bool {
-  after.bookmarks.get(level) == bookmark and every other: Level {
+  after.present_level == level and after.bookmarks.get(level) == bookmark and every other: Level {
     other == level or after.bookmarks.get(other) == before.bookmarks.get(other)
   }
 }
@@ -79,6 +86,7 @@ pub fn Notebook.mark(edit self, level: Level, take bookmark: Bookmark) {
   claim is_marked(self, old self, level, bookmark) and identical(@entries, old @entries)
 
   @bookmarks[level] = bookmark
+  @present_level = level
 }
 
 pub data Tally { solved: Int, stars: Int }
