@@ -1,4 +1,7 @@
 // A notebook as bytes: a signature, a checksum, the size of the body, and then the body.
+//
+// Between saves, a file holds just that. During a save it has two halves, each a whole number of
+// disk blocks, and at least one of them starts with a whole copy of the notebook.
 import bytes
 import crc
 import ./notebook { Notebook }
@@ -7,6 +10,7 @@ pub const signature = "Where the Mole Went: field notebook\n"
 const checksum_at = signature.size
 const size_at = checksum_at + 4
 const body_at = size_at + 4
+const block_size = 4096
 
 pub type Unreadable = not_a_notebook | damaged
 
@@ -16,13 +20,26 @@ fn with_header(body: [u8]) -> List<u8> {
   concat([signature, crc.crc32(0, body).le_bytes(), u32(body.size).le_bytes(), body])
 }
 
-pub fn decode(contents: [u8]) -> Notebook {
-  if not contents.starts_with(signature) { fail Unreadable.not_a_notebook }
-  body = whole_body(contents) else fail Unreadable.damaged
-  if body_at + body.size != contents.size { fail Unreadable.damaged }
+// The size of each half of a file that has room for copies of this size.
+pub fn half_size(copy_size: Size) -> Int { copy_size.round_up(block_size) }
 
-  // This also tests the Notebook's claims, such as that each tunnel can be laid in its trench.
-  bytes.try_decode<Notebook>(body) else fail Unreadable.damaged
+fn has_two_halves(file_size: Size) -> Bool { file_size > 0 and file_size % (2 * block_size) == 0 }
+
+// Where a copy may start in a file of this size.
+pub fn copy_offsets(file_size: Size) -> List<Size> {
+  if has_two_halves(file_size) { [0, file_size / 2] } else { [0] }
+}
+
+pub fn decode(contents: [u8]) -> Notebook {
+  for at in copy_offsets(contents.size) {
+    body = whole_body(contents[at..]) else continue
+    if body_at + body.size != contents.size and not has_two_halves(contents.size) { break }
+
+    // This also tests the Notebook's claims, such as that each tunnel can be laid in its trench.
+    return bytes.try_decode<Notebook>(body) else fail Unreadable.damaged
+  }
+
+  fail if contents.starts_with(signature) { Unreadable.damaged } else { Unreadable.not_a_notebook }
 }
 
 // Returns the body of the notebook that these bytes start with, unless it's cut short or changed.

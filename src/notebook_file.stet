@@ -1,0 +1,122 @@
+// The file that a notebook is kept in.
+//
+// A game locks the file itself, so that another is kept out whatever name or link it comes by. A
+// file that was renamed into its place wouldn't have that lock, so saves write in place.
+import io
+import system
+import ./notebook { Notebook }
+import ./notebook_format { Unreadable, copy_offsets, decode, encode, half_size, signature }
+
+pub type NotebookFile {
+  path: Path,
+  locked: io.File,
+  // What the file held when it was opened, or after the last save that worked.
+  pub readonly saved: Notebook,
+  // True if the last save, in this game or an earlier one, failed or was cut short.
+  is_unfinished: Bool,
+}
+
+pub type OpenError =
+  | unreadable(system.FsError)
+  | not_made(system.FsError)
+  | in_use
+  | refused(Unreadable)
+
+// Opens and locks the file, without changing it. If it's missing, it's made from `if_missing`.
+pub fn NotebookFile.open(path: Path, if_missing: Notebook) -> NotebookFile {
+  locked = open_or_make(path, if_missing) catch io.Error(e) { fail OpenError.unreadable(e.reason) }
+  (saved, size) = lock_and_read(locked) catch e {
+    fail match e {
+      io.Error { reason: :busy, .. } => OpenError.in_use
+      io.Error(error) => OpenError.unreadable(error.reason)
+      Unreadable(reason) => OpenError.refused(reason)
+    }
+  }
+
+  NotebookFile { path, locked, saved, is_unfinished: size != encode(saved).size }
+}
+
+fn open_or_make(path: Path, notebook: Notebook) -> io.File {
+  if io.stat(path) is some(stat) {
+    if stat.kind is not :file { fail OpenError.refused(:not_a_notebook) }
+  } else {
+    // If another game makes it first, the lock decides who plays.
+    io.save_new(path, encode(notebook)) catch e {
+      if e.reason is not :exists { fail OpenError.not_made(e.reason) }
+    }
+  }
+
+  io.open_to_write(path, create: false) catch io.Error { reason: :denied | :read_only, .. } {
+    open_read_only(path)
+  }
+}
+
+// Unlike the handle that `io.open` gives, this one can take an exclusive lock.
+fn open_read_only(path: Path) -> io.File {
+  match Disk.open(:path(path), :manage, :default) {
+    :ok(handle) => io.File.of(handle, path.display())
+    :failed(reason) => fail io.error(path, reason)
+  }
+}
+
+// Returns the notebook and the file's size.
+fn lock_and_read(file: io.File) -> (Notebook, Size) {
+  file.lock(wait: 0s)
+
+  // Some other file may be too large to read.
+  if not copy_offsets(file.size())
+      .any(at => file.read_exact(at, signature.size) == signature.bytes) {
+    fail Unreadable.not_a_notebook
+  }
+
+  contents = file.read_all()
+  (decode(contents), contents.size)
+}
+
+// Returns true if the file now has this notebook, and would keep it through a power cut.
+pub fn NotebookFile.save(edit self, notebook: Notebook) -> Bool {
+  claim if result { @saved == notebook }
+
+  if notebook == @saved and not @is_unfinished { return true }
+  @write(notebook) catch _ {
+    @is_unfinished = true
+    return false
+  }
+
+  (@saved, @is_unfinished) = (notebook, false)
+  true
+}
+
+fn NotebookFile.write(edit self, notebook: Notebook) {
+  // If the file has been removed, it's made again. One that has taken its name is used only if it
+  // has the same notebook.
+  if not (io.stat(@path) is some(named) and named.is_same_file(@locked.stat())) {
+    other = NotebookFile.open(@path, if_missing: @saved)
+    if other.saved != @saved { fail @locked.error(:changed) }
+    @locked = take other.locked
+  }
+
+  // A handle is no use once a sync has failed, so each save has its own.
+  file = io.open_to_write(@path, create: false)
+  if not file.stat().is_same_file(@locked.stat()) { fail file.error(:changed) }
+  overwrite(file, encode(@saved), encode(notebook))
+}
+
+// Wherever this stops, the file has a whole copy of the old contents or of the new.
+fn overwrite(file: io.File, before: [u8], after: [u8]) {
+  // A save that was cut short may have left the only whole copy in the second half.
+  if file.size() != before.size { leave_just(file, before) }
+
+  half = half_size(max(before.size, after.size))
+  file.resize(2 * half)
+  file.sync()  // Otherwise a power cut could leave a size that looks like damage.
+  file.write_at(half, after)
+  file.sync()
+  leave_just(file, after)
+}
+
+fn leave_just(file: io.File, contents: [u8]) {
+  file.write_at(0, contents)
+  file.sync()
+  file.resize(contents.size)
+}

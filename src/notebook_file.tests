@@ -1,0 +1,144 @@
+import file_details
+import system { FakeDisk }
+import ./notebook { TrenchId }
+
+with Fs, Disk, FileInfo, FileControl = FakeDisk.new()
+
+// With 1,000 trenches, a notebook takes several blocks of the disk.
+fn with_solved(trenches: Int) -> Notebook {
+  var notebook = Notebook.new()
+  for seed in 0..trenches { notebook.award(TrenchId { level: 1, seed: u32(seed) }, 3) }
+  notebook
+}
+
+fn open(path: Path = "book") -> NotebookFile { NotebookFile.open(path, Notebook.new()) }
+
+test "a missing file is a new notebook, and what's saved there opens again" {
+  var file = open()
+  expect file.saved == Notebook.new()
+  expect file.save(with_solved(1000)) and file.save(with_solved(2))
+  expect io.read("book") == encode(with_solved(2))
+  _ = take file
+  expect open().saved == with_solved(2)
+}
+
+test "a notebook that hasn't changed isn't written again" {
+  var file = open()
+  expect file.save(with_solved(1))
+  changes = Fs.changes_tried
+  expect file.save(with_solved(1)) and Fs.changes_tried == changes
+}
+
+test "a file that's damaged or isn't a notebook is refused, and left as it was" {
+  whole = encode(with_solved(3))
+  (contents, reason) = each(
+    (copy "hello".bytes, Unreadable.not_a_notebook),
+    (List<u8>(), Unreadable.not_a_notebook),
+    (List.filled(8192, u8(0)), Unreadable.not_a_notebook),
+    (copy whole[..whole.size - 1], Unreadable.damaged),
+    (whole + whole, Unreadable.damaged),
+  )
+
+  Fs.files["book"] = contents
+  expect refusal("book") == :refused(reason) and io.read("book") == contents
+}
+
+fn refusal(path: Path) -> OpenError? {
+  _ = open(path) catch reason { return reason }
+  none
+}
+
+test "it says whether the file can't be read or can't be made" {
+  Fs.files["book"] = encode(Notebook.new())
+  file_details.chmod("book", 0)
+  io.make_folders("folder")
+  expect refusal("book") == :unreadable(:denied)
+  expect refusal("nowhere/book") == :not_made(:missing) and not io.exists("nowhere")
+  expect refusal("folder") == :refused(:not_a_notebook)
+}
+
+test "a notebook is in use, by any name, until its game ends" {
+  var file = open()
+  file_details.make_symlink("book", "link")
+  expect file.save(with_solved(1))
+  expect refusal("book") == :in_use and refusal("link") == :in_use
+  expect refusal("another") is none
+  _ = take file
+  expect open("link").saved == with_solved(1)
+}
+
+test "a notebook that can't be written opens, and is saved once it can be" {
+  Fs.files["book"] = encode(with_solved(1))
+  file_details.chmod("book", 0o444)
+  var file = open()
+  expect file.save(with_solved(1)) and not file.save(with_solved(2))
+  file_details.chmod("book", 0o644)
+  expect file.save(with_solved(2)) and io.read("book") == encode(with_solved(2))
+}
+
+test "a file that's removed, or replaced by a copy, is saved and in use again" {
+  var file = open()
+  expect file.save(with_solved(1))
+  if each(true, false) { io.remove("book") } else { io.save("book", io.read("book")) }
+  expect file.save(with_solved(2)) and io.read("book") == encode(with_solved(2))
+  expect refusal("book") == :in_use
+}
+
+test "a different file that takes the name is left alone" {
+  var file = open()
+  other = each(copy "hello".bytes, encode(with_solved(5)))
+  io.save("book", other)
+  expect not file.save(with_solved(1)) and io.read("book") == other
+}
+
+test "a power cut at any point of two saves leaves the last that worked, or the next" {
+  (first, second, third) = each((0, 1, 2), (1, 1000, 1001), (1000, 1001, 3))
+  Fs.garbles_torn_writes = each(false, true)
+  var file = NotebookFile.open("book", with_solved(first))
+  Disk.power_loss_after = each(0..=14)
+  allowed: List<Int> = if not file.save(with_solved(second)) {
+    [first, second]
+  } else if not file.save(with_solved(third)) {
+    [second, third]
+  } else {
+    [third]
+  }
+
+  _ = take file
+  Disk.restart(each(0..10))
+  reopened = open()
+  expect allowed.any(trenches => reopened.saved == with_solved(trenches))
+}
+
+test "after a save fails at any point, a power cut during the next loses nothing that was saved" {
+  var file = NotebookFile.open("book", with_solved(1000))
+  Fs.failing_changes = [each(0..7)]
+  expect not file.save(with_solved(1001))
+
+  // The next save may be another game's.
+  if each(false, true) {
+    _ = take file
+    file = open()
+  }
+
+  Disk.power_loss_after = each(0..=10)
+  allowed: List<Int> = if file.save(with_solved(2000)) { [2000] } else { [1000, 1001, 2000] }
+  _ = take file
+  Disk.restart(each(0..5))
+  reopened = open()
+  expect allowed.any(trenches => reopened.saved == with_solved(trenches))
+}
+
+test "a game finishes a save that was cut short, even if nothing has changed" {
+  var file = open()
+  Fs.failing_changes = [each(0..7)]
+  expect not file.save(with_solved(1))
+  _ = take file
+
+  var next = open()
+  shown = next.saved
+  expect next.save(shown)
+  _ = take next
+  Disk.restart(each(0..10))
+  expect open().saved == shown
+}
