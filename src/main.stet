@@ -4,20 +4,23 @@
 import cli
 import io
 import screen_io { ScreenIo }
+import settings
 import terminal
 import extra/term_ui as ui
 import ./app { App }
 import ./levels { Level }
 import ./notebook { Notebook }
+import ./notebook_file { NotebookFile, OpenError }
 import ./view
 
 // Retrace the tunnel of a mole that has muddled the layers of a dig.
 data Options {
-  level: Level = 1,  // start at this level
-  seed: u32?,        // play the trenches that this number gives
+  level: Level?,        // start a trench at this level
+  seed: u32?,           // play the trenches that this number gives
+  notebook: cli.File?,  // keep the notebook here, and not in ~/.mole-notebook
 }
 
-Options is cli.Cli
+Options is cli.Cli { notebook as "--notebook FILE" }
 
 // Any seed will do, but a short one is easier to pass on.
 const random_seeds = 100_000
@@ -25,26 +28,77 @@ const random_seeds = 100_000
 // How long the program has to finish after a signal such as SIGTERM.
 const time_to_stop = 5s
 
+// The view runs in a task of its own, so it can reach the file only through a port. A port's
+// methods can't wait for the disk, so each save borrows the file.
+shared port Desk = Drawer { lend, put_back }
+
+type Drawer { file: NotebookFile? }
+
+fn Drawer.lend(edit self) -> NotebookFile? { @file.take() }
+
+fn Drawer.put_back(edit self, take file: NotebookFile) { @file = file }
+
+// Returns false if the notebook isn't saved.
+fn save(notebook: Notebook) -> Bool {
+  var file = Desk.lend() else return false
+  is_saved = file.save(notebook)
+  Desk.put_back(file)
+  is_saved
+}
+
 // Takes over the terminal, runs the view until it ends, and then puts the terminal back.
 fn run_on_screen(edit app: App) -> ui.Ending {
   (ending, received) = terminal.full_screen(time_to_stop, screen => with ScreenIo = screen.io() {
     ui.run(edit app, (edit draft, edit provider) => with ui.View = edit provider {
       (columns, rows) = screen.size()
       view.show(edit draft, columns, rows)
+
+      // Nothing is painted until this returns, so the screen is never ahead of the file.
+      if not save(draft.notebook) { view.warn_not_saved() }
     })
   })
+
+  if not save(app.notebook) {
+    Log.line("mole: the latest changes to the notebook weren't saved")
+  }
 
   // If a signal stopped the program, it exits by that signal once main has returned.
   if received is some(signal) { Signals.exit_with_signal(signal) }
   ending
 }
 
+fn first_trench(options: Options, notebook: Notebook) -> App {
+  seed = options.seed else u32(Random.below(random_seeds))
+  if options.level is none and options.seed is none and notebook.present_level is some(level) {
+    return App.resume(level, seed, notebook)
+  }
+
+  App.new(options.level else 1, seed, notebook)
+}
+
+fn describe(error: OpenError) -> Text {
+  match error {
+    :unreadable(reason) => "can't be read: {reason}"
+    :not_made(reason) => "can't be made: {reason}"
+    :in_use => "is in use by another game"
+    :refused(:damaged) => "is damaged"
+    :refused(:not_a_notebook) => "isn't a notebook"
+  }
+}
+
 fn main() -> u8 {
   options = cli.read<Options>("mole") catch e { return cli.report(e) }
-  var app =
-    App.new(options.level, options.seed else u32(Random.below(random_seeds)), Notebook.new())
-  ending = run_on_screen(edit app) catch e {
-    return io.report(1, "mole: can't use the terminal: {e}")
+  path = options.notebook?.path()
+    else (settings.path("HOME/.mole-notebook") catch e { return io.report(1, "mole: {e}") })
+    else return io.report(1, "mole: there's no home folder, so name a notebook with --notebook")
+  file = NotebookFile.open(path, if_missing: Notebook.new()) catch e {
+    io.print_error("mole: {path.display()} {describe(e)}")
+    return 1
+  }
+
+  var app = first_trench(options, file.saved)
+  ending = with Desk = Drawer { file } {
+    run_on_screen(edit app) catch e { return io.report(1, "mole: can't use the terminal: {e}") }
   }
 
   match ending {

@@ -1,10 +1,14 @@
 // These tests run the real main on a fake terminal. Time is simulated, so waiting takes no time.
 import sockets { FakeSignals }
-import system { FakeEnv, FakeLog, FakeStdin, FakeStdout }
+import system { FakeDisk, FakeEnv, FakeLog, FakeStdin, FakeStdout }
 import unix { FakeTerminal }
 import extra/tui
+import ./notebook_format
 
-with Env = FakeEnv.new(),
+const home_notebook = "/tmp/.mole-notebook"
+
+with Env = FakeEnv { vars: Map.of_pairs([("HOME", "/tmp")]) },
+  Fs, Disk, FileInfo, FileControl = FakeDisk.new(),
   Log = FakeLog.new(),
   Signals = FakeSignals.new(),
   Stdin = FakeStdin { input: [], stays_open: true },
@@ -100,7 +104,8 @@ fn backgrounds(row: [tui.Run]) -> List<tui.Color> {
 test "both views have six colors of earth, with 16 colors, 256 or true color" {
   run_as_written()
   (term, color_term) = each(("xterm", ""), ("xterm-256color", ""), ("xterm-256color", "truecolor"))
-  Env.vars = Map.of_pairs([("TERM", copy term), ("COLORTERM", copy color_term)])
+  Env.vars["TERM"] = term
+  Env.vars["COLORTERM"] = color_term
   Env.arguments = ["--level", "8", "--seed", "1"]
   Stdin.after(1s, "q")
   expect main() == 0
@@ -109,4 +114,52 @@ test "both views have six colors of earth, with 16 colors, 256 or true color" {
   for column in [0, 45] {
     expect Set.of(rows.map(row => backgrounds(row)[column])).size == 6
   }
+}
+
+fn saved_notebook() -> Notebook { notebook_format.decode(io.read(home_notebook)) }
+
+// Level 2 with seed 7, and one hint there.
+fn earlier_notebook() -> Notebook {
+  var app = App.new(2, 7, Notebook.new())
+  app.give_hint()
+  app.notebook
+}
+
+test "the notebook is in the home folder, unless --notebook names another" {
+  run_as_written()
+  is_named = each(false, true)
+  if is_named { Env.arguments = ["--notebook", "mine"] }
+  Stdin.after(1s, "q")
+  expect main() == 0 and io.exists("mine") == is_named and io.exists(home_notebook) != is_named
+}
+
+test "with no home folder, it starts only with --notebook" {
+  run_as_written()
+  Env.vars = each(Map<Text, Text>(), Map.of_pairs([(copy "HOME", Text())]))
+  expect main() == 1 and Log.lines.any(line => line.contains("no home folder"))
+  Env.arguments = ["--notebook", "mine"]
+  Stdin.after(1s, "q")
+  expect main() == 0
+}
+
+test "it opens where the player last was, unless a level or a seed is given" {
+  run_as_written()
+  Fs.files[home_notebook] = notebook_format.encode(earlier_notebook())
+  Random.below.answer_next(17)
+  (arguments, title) = each(
+    ("", "Level 2 of 8, seed 7\n"),
+    ("--level 2", "Level 2 of 8, seed 17\n"),
+    ("--seed 7", "Level 1 of 8, seed 7\n"),
+  )
+
+  Env.arguments = arguments.words().map(word => copy word)
+  Stdin.after(1s, "q")
+  expect main() == 0 and last_frame().text().contains(title)
+}
+
+test "a game that can't use the terminal changes nobody's place" {
+  Fs.files[home_notebook] = notebook_format.encode(earlier_notebook())
+  Env.arguments = ["--level", "2", "--seed", "1"]
+  Terminal.attached = false
+  expect main() == 1 and saved_notebook() == earlier_notebook()
 }

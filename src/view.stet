@@ -20,6 +20,7 @@ const text_rows = 10
 const label_columns = 14
 
 const replay_beat = 450ms
+const save_retry_period = 1s
 
 const bold = Style { bold: true }
 const dim = Style { dim: true }
@@ -65,6 +66,14 @@ pub fn show(edit app: App, columns: Int, rows: Int) {
 
     ui.spacer()
   })
+}
+
+// Goes over whichever screen is showing, in a corner that the key help leaves free.
+pub fn warn_not_saved() {
+  ui.overlay(:bottom_right, () => ui.label(" Not saved", style: warning))
+
+  // Each pass tries the save again, and this makes one when no key is pressed.
+  _ = ui.every("save again", save_retry_period)
 }
 
 fn handle_page_keys(edit app: App) {

@@ -39,6 +39,8 @@ fn main() {
     rows: 24,
     columns: 80,
     input_permit: exec.any_input(),
+    // This keeps the notebook in the script's own folder.
+    settings: [exec.EnvVar { name: "HOME", value: "." }],
   }
 
   :started(child) = exec.start(program, options) else panic("it didn't start")
