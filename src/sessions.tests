@@ -1,0 +1,181 @@
+// Whole games, each a process with a terminal of its own, on one simulated machine.
+import extra/tui
+import server/scenarios {
+  HostProcess, becomes_true, main_host, power_loss, read_file, run_command, start_command, wait,
+  write_file,
+}
+import ./main
+
+fn screen(game: HostProcess) -> Text {
+  var pane = tui.Pane.new(80, 24, 0)
+  (drawn, _) = game.terminal_output().cut_text("\x1b[?1049l")
+  _ = pane.push(drawn.bytes)
+  pane.frame(0).text()
+}
+
+// Types the keys, and waits for the screen to show the text.
+fn press(game: HostProcess, keys: Str, awaited: Str) {
+  game.type_text(keys)
+  expect becomes_true(1s, () => screen(game).contains(awaited))
+}
+
+fn launch(options: Str = "") -> HostProcess {
+  start_command("--notebook book {options}", has_terminal: true)
+}
+
+fn start_game(options: Str = "") -> HostProcess {
+  game = launch(options)
+  press(game, "", "Pieces")
+  game
+}
+
+fn quit(game: HostProcess) {
+  game.type_text("q")
+  expect game.wait_for_exit(1s) == 0
+}
+
+test "paw prints are still there in the next game, and still cost stars" with scenarios {
+  scenarios.run(main.main, autostart: false, () => {
+    first = start_game("--level 1 --seed 1")
+    first.type_text("h")
+    quit(first)
+
+    second = start_game("--level 1 --seed 1")
+    press(second, "", "Paw prints    ←\n")
+    press(second, "awdw", "★☆☆")
+  })
+}
+
+type Stop = quit | ctrl_c | closed_terminal | term | kill | power_cut
+
+fn stop(game: HostProcess, how: Stop) {
+  match how {
+    :quit => game.type_text("q")
+    :ctrl_c => game.type_text("\x03")
+    :closed_terminal => game.signal(:hup)
+    :term => game.signal(:term)
+    :kill => game.signal(:kill)
+    :power_cut => power_loss()
+  }
+
+  expect game.wait_for_exit(1s) is not none
+}
+
+test "however a game is stopped, the next opens where it was" with scenarios {
+  how = each(Stop.all)
+  scenarios.run(main.main, autostart: false, () => {
+    first = start_game("--level 1 --seed 1")
+    press(first, "awdw\rdss", "Pieces 3/7")
+    stop(first, how)
+
+    second = start_game()
+    press(second, "", "☆☆☆  Level 2 of 8, seed 1\n")
+    press(second, "", "Pieces 3/7    → ↓ ↓ ·")
+    press(second, "aaww", "★★★")
+    press(second, "\t1", "★★★  Level 1 of 8, seed 1\n")
+    press(second, "", "Pieces 4/4    ← ↑ → ↑\n")
+  })
+}
+
+test "a replay and an open page aren't kept" with scenarios {
+  (key, shown) = each((" ", "Undoing your tunnel"), ("\t", "Field notebook"))
+  scenarios.run(main.main, autostart: false, () => {
+    first = start_game("--seed 1")
+    press(first, "aw{key}", shown)
+    quit(first)
+    press(start_game(), "", "With your tunnel undone")
+  })
+}
+
+test "a file that isn't a notebook is named, and left as it was" with scenarios {
+  scenarios.run(main.main, autostart: false, () => {
+    write_file("book", "hello")
+    result = run_command("--notebook book", has_terminal: true)
+    expect result.exit_code == 1 and result.stderr == "mole: book isn't a notebook\n"
+    expect read_file("book") == "hello"
+  })
+}
+
+test "a second game is refused until the first has quit" with scenarios {
+  scenarios.run(main.main, autostart: false, () => {
+    first = start_game("--seed 1")
+    press(first, "aw", "Pieces 2/4")
+    second = run_command("--notebook book --level 5", has_terminal: true)
+    expect second.exit_code == 1 and second.stderr == "mole: book is in use by another game\n"
+    press(first, "dw", "★★★")
+    quit(first)
+    press(start_game(), "", "★★★  Level 1 of 8, seed 1\n")
+  })
+}
+
+test "of games that start at once on a new notebook, just one plays" with scenarios {
+  scenarios.run(main.main, autostart: false, () => {
+    games = simulate(only: [], () => {
+      started = List.filled_by(3, _ => launch())
+      wait(1m)
+      started
+    })
+
+    expect games.count(game => screen(game).contains("Pieces 0/4")) == 1
+    expect games.count(game => game.exit_code() == 1 and game.stderr().contains("in use")) == 2
+  })
+}
+
+test "every screen says Not saved until a save works, which takes no key" with scenarios {
+  scenarios.run(main.main, autostart: false, () => {
+    game = start_game("--seed 1")
+    main_host().set_disk_fault(:full)
+    press(game, "awdw", "★★★")
+    expect screen(game).contains("q quit") and screen(game).contains("Not saved")
+    press(game, "\t", "Field notebook")
+    expect screen(game).contains("q quit") and screen(game).contains("Not saved")
+    game.resize(60, 24)
+    press(game, "", "Make the terminal")
+    expect screen(game).contains("Not saved")
+
+    main_host().set_disk_fault(:ok)
+    expect becomes_true(2s, () => not screen(game).contains("Not saved"))
+    stop(game, :kill)
+    press(start_game(), "", "★★★")
+  })
+}
+
+test "leaving tries a failed save once more, and says if that fails too" with scenarios {
+  is_mended = each(true, false)
+  scenarios.run(main.main, autostart: false, () => {
+    game = start_game("--seed 1")
+    main_host().set_disk_fault(:error)
+    press(game, "a", "Not saved")
+    if is_mended { main_host().set_disk_fault(:ok) }
+    stop(game, :ctrl_c)
+    expect game.stderr().contains("weren't saved") == not is_mended
+
+    main_host().set_disk_fault(:ok)
+    press(start_game(), "", if is_mended { "Pieces 1/4" } else { "Pieces 0/4" })
+  })
+}
+
+fn pieces_shown(game: HostProcess) -> Int {
+  (_, rest) = screen(game).cut_text("Pieces ")
+  rest?.first_bytes(1).to_int() else panic("it shows no pieces")
+}
+
+test "whatever fails, all that was shown opens again, unless it said Not saved" with scenarios {
+  scenarios.run(main.main, autostart: false, () => {
+    game = start_game("--seed 1")
+    press(game, "aw", "Pieces 2/4")
+    var promised = 2
+    simulate(
+      () => for key in ["d", "w"] {
+        game.type_text(key)
+        wait(100ms)
+        if not screen(game).contains("Not saved") { promised = pieces_shown(game) }
+      }
+    )
+
+    power_loss()
+    next = start_game()
+    expect pieces_shown(next) >= promised
+    expect screen(next).contains("★★★") == (pieces_shown(next) == 4)
+  })
+}
