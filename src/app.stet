@@ -57,8 +57,9 @@ pub fn App.new(level: Level, seed: u32, take notebook: Notebook) -> App {
   claim is_marked(result.notebook, old notebook, level, result.bookmark())
   claim not result.attempt.is_accepted()
 
+  attempt = Attempt.new(make_trench(level, seed))
   notebook.mark(level, Bookmark { seed, tunnel: [] })
-  App { level, seed, attempt: Attempt.new(make_trench(level, seed)), notebook }
+  App { level, seed, attempt, notebook }
 }
 
 // Goes back to the trench that the player was last in at this level, with the tunnel that they left
