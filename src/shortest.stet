@@ -2,7 +2,7 @@
 import ./attempt { restores_layers }
 import ./route { a_step_can_be_undone, followed, routes_join }
 import ./trench { Trench }
-import ./wall { Direction, Wall, a_step_mends_one_row_at_most, opposite, order_has_no_muddle }
+import ./wall { Direction, Wall, a_step_mends_one_row_at_most, opposite }
 
 // True if this tunnel solves the trench, and no shorter one does.
 pub spec fn is_shortest(trench: Trench, tunnel: [Direction]) -> Bool {
@@ -16,11 +16,7 @@ pub fn shortest_tunnel(trench: Trench) -> List<Direction> {
   claim is_shortest(trench, result)
 
   var best = trench.trail()
-  while tunnel_within(trench.muddled, best.size - 1) is some(shorter) {
-    invariant restores_layers(trench, best)
-
-    best = shorter
-  }
+  while tunnel_within(trench.muddled, best.size - 1) is some(shorter) { best = shorter }
 
   prove every other: List<Direction> {
     if restores_layers(trench, other) { best.size <= other.size }
@@ -73,13 +69,6 @@ fn Branch.onward(self, pieces: Size) -> List<Branch> {
 
   var onward = List<Branch>()
   for done, direction in Direction.all {
-    invariant every next in onward {
-      next.tunnel.size <= pieces
-        and next.tunnel.last() is some(last)
-        and next.tunnel == @tunnel + [last]
-        and @undone.step(last) == next.undone
-    }
-
     invariant every tried in Direction.all[..done] {
       if @tunnel.last() != opposite(tried)
           and @undone.step(tried) is some(after)
@@ -122,7 +111,6 @@ spec fn can_restore(wall: Wall, pieces: Int, last: Direction?) -> Bool {
 proof fn muddle_takes_pieces(wall: Wall, pieces: Int, last: Direction?) {
   claim if can_restore(wall, pieces, last) { wall.muddle() <= pieces }
 
-  order_has_no_muddle(wall)
   if pieces <= 0 { return }
   prove every direction in Direction.all {
     if wall.step(direction) is some(after) and can_restore(after, pieces - 1, direction) {
@@ -155,8 +143,6 @@ proof fn every_route_is_covered(wall: Wall, route: [Direction], pieces: Int) {
 
   first = route.first() else return
   routes_join(wall, [first], route[1..])
-  prove [first] + route[1..] == route
-  prove followed(wall, [first]) == wall.step(first)
   next = wall.step(first) else return
   every_route_is_covered(next, route[1..], pieces - 1)
   a_step_back_is_covered(wall, first, pieces)
@@ -168,13 +154,12 @@ proof fn a_step_back_is_covered(wall: Wall, first: Direction, pieces: Int) {
   }
 
   next = wall.step(first) else return
+
+  // A tunnel that turns straight back is at `wall` again, with two pieces fewer.
   a_step_can_be_undone(wall, first)
   more_pieces_do_no_harm(wall, pieces - 2, opposite(first))
   more_pieces_do_no_harm(wall, pieces - 1, opposite(first))
   prove if can_restore(next, pieces - 1, none) {
     can_restore(next, pieces - 1, first) or can_restore(wall, pieces - 2, opposite(first))
   }
-
-  prove if can_restore(next, pieces - 1, first) { can_restore(wall, pieces, none) }
-  prove if can_restore(wall, pieces, opposite(first)) { can_restore(wall, pieces, none) }
 }

@@ -200,18 +200,6 @@ pub fn Wall.step(self, direction: Direction) -> Wall? {
   Wall { depth: @depth, squares, mole: entered }
 }
 
-pub proof fn order_has_no_muddle(wall: Wall) {
-  claim if wall.is_in_order() { wall.muddle() == 0 }
-
-  finds_at_home_add_nothing(wall.squares)
-}
-
-proof fn finds_at_home_add_nothing(squares: [Square]) {
-  claim if every i, square in squares { distance(square, i) == 0 } { muddle_of(squares) == 0 }
-
-  if not squares.is_empty() { finds_at_home_add_nothing(squares[..squares.size - 1]) }
-}
-
 pub proof fn a_step_mends_one_row_at_most(wall: Wall, direction: Direction) {
   claim if wall.step(direction) is some(after) { after.muddle() >= wall.muddle() - 1 }
 
