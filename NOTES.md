@@ -59,6 +59,6 @@ None.
   file isn't a notebook. A missing folder isn't made.
 - A notebook that I may read but not write opens, and says "Not saved" once it has changed.
 - "Not saved" shows on every screen, and the save is tried again at each key, each second and on
-  leaving.
-- If the file is removed during a game, the next save makes it again. If a different file takes its
-  name, that's left alone, and the screen says "Not saved".
+  leaving. If that last try fails too, standard error says so, and the exit status is as usual.
+- If the file is removed during a game, the next save makes it again. If a file with anything
+  but the last saved notebook takes its name, that's left alone, and the screen says "Not saved".

@@ -21,8 +21,9 @@ It needs a UTF-8 terminal of 80 by 24. While the terminal is too small for the t
 waits, and you can only quit or suspend it. Caps Lock makes no difference to the keys.
 
     stet build -o tmp/mole
-    tmp/mole
+    tmp/mole                       # Goes on from where you last were.
     tmp/mole --level 8 --seed 5    # A level and a seed always give the same trench.
+    tmp/mole --notebook FILE       # Keeps the notebook there, and not in ~/.mole-notebook.
 
 | Key | What it does |
 |-|-|
@@ -30,10 +31,20 @@ waits, and you can only quit or suspend it. Caps Lock makes no difference to the
 | Backspace or `u` | Lifts the last piece |
 | `c` | Lifts them all |
 | Space | Undoes the tunnel again in the second view, a piece at a time |
-| `h` | Shows one more step of the way that the mole really went |
+| `h` | Shows one more step of the way that the mole really went, and costs stars |
 | Enter | Goes on, once the trench is solved |
 | `n` | Gives you another trench of the same level |
+| Tab | Opens and closes the notebook's page, where `1` to `8` go to that level |
 | `q` | Quits |
+
+## The notebook
+A solved tunnel earns three stars if no shorter one solves the trench, or else two. It earns only one
+if you've ever taken a hint in that trench. The notebook keeps each trench's most stars and its paw
+prints, and the trench and tunnel that you left at each level.
+
+Each change is on the disk before the screen shows it. If a save fails, you can play on, and the
+screen says "Not saved" until one works. The game exits with status 1, and leaves the file alone, if
+the notebook can't be read or made, is damaged, isn't a notebook or is in use by another game.
 
 ## What's proved
 The wall:
@@ -68,17 +79,34 @@ The game:
 - Hints and replays change nothing else, and there are never more hints than steps.
 - None of these actions panics, and nor does making a trench.
 
+The notebook, while a game is running:
+- After each action, the trench that you're in has the larger of the stars that it had and those that
+  your tunnel earns. No other trench's stars change, and no trench loses a hint.
+- A tunnel earns three stars only if you've taken no hint there, and no shorter tunnel at all solves
+  the trench. The fewest pieces that are worked out for the message are the true fewest, and are
+  given exactly while your solved tunnel has more.
+- It always has your level, seed and tunnel, and no action changes your place at another level.
+  Going back to a level gives the seed and tunnel that you left there, or your present seed if
+  you've never been there. Any other new trench starts with no pieces.
+- Opening or closing the page ends a replay, and changes nothing else.
+
 The screen:
 - When the view is given a size that's too small for the trench, it changes nothing in the game,
   whatever key is pressed or time has passed. That it's given the terminal's real size is only tested.
 
-Apart from that, the proofs stop at the game's state, in app.stet, and say nothing of the keys or the
-screen. Those about a new trench assume that making it, or finding a different one, finishes.
+Apart from that, the proofs stop at the game's state, in app.stet, and say nothing of the keys, the
+screen or the file. Those about a new trench assume that making it, or finding a different one, finishes.
 
 ## What's only tested
 - That each key does its action, and that the screen shows the result: both views, each layer's ✓,
-  the pieces, the hints, and whether it's solved or a piece was refused. Generated games compare
-  these with a plain model after every action. Each capital is compared with its small letter.
+  the pieces, the hints, the stars, the page and its totals, and whether it's solved or a piece was
+  refused. Generated games compare these with a plain model after every action. Each capital is
+  compared with its small letter.
+- That the notebook opens again with all that was shown, unless the screen said "Not saved". On a
+  simulated machine, games are stopped in each way, and saves meet a kill, a power cut or a failing
+  disk at each step.
+- That a damaged file, another kind of file and a notebook that's in use are refused, even if several
+  games start at once.
 - That keys aren't kept for later while the terminal is too small, and that the game and a replay go
   on once there's room.
 - Where each piece, bracket and arrow is drawn, the colors, and the other messages, including the
@@ -95,7 +123,12 @@ screen. Those about a new trench assume that making it, or finding a different o
 | wall.stet, route.stet | The wall, the mole's step, and following and retracing a route |
 | trench.stet, levels.stet | A puzzle, and how one is made up for each level |
 | attempt.stet | The player's tunnel, and when it's accepted |
-| app.stet | The state of a game: its level, hints and replay |
+| shortest.stet | The search for a shortest tunnel |
+| notebook.stet | Each trench's stars and hints, and your place at each level |
+| notebook_format.stet, notebook_file.stet | The notebook as bytes, and locking and saving its file |
+| app.stet | The state of a game: its level, replay, page and notebook |
 | picture.stet, view.stet, main.stet | The picture of a wall, the screen and its keys, and starting up |
 
-src/model.tests is the plain model, and test/run.stet plays all eight levels on the built program.
+src/model.tests is the plain model, and src/sessions.tests runs whole games on a simulated machine.
+On the built program, test/run.stet plays all eight levels, and test/full_notebook.stet plays with
+10,000 solved trenches and is killed. saved/ records the notebook's layout, for `stet accept`.
