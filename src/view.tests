@@ -315,8 +315,8 @@ test "the key help mentions Tab, and that a hint costs stars" {
 // Returns the page's line for each level, with single spaces between its words.
 fn level_lines(screen: Str) -> List<Text> {
   screen.lines()
-    .filter(line => line.starts_with("  Level ") or line.starts_with("> Level "))
     .map(line => line.words().list().join(" "))
+    .filter(line => line.starts_with("Level ") or line.starts_with("> Level "))
 }
 
 test "the page counts each level's solved trenches and their stars, and marks the present one" {
@@ -418,6 +418,12 @@ test "the page fits the smallest terminal that any level needs, and says how sta
   screen = game.press("\t")
   expect level_lines(screen).size == 8 and not screen.contains("…")
   expect screen.contains("three stars if no shorter one") and screen.contains("q quit")
+}
+
+test "a wider terminal shows the same page" {
+  var game = Game()
+  _ = game.resize(each(82, 200), 18)
+  expect level_lines(game.press("\t")) == level_lines(screen_after("\t"))
 }
 
 test "the player is told when the mole may have crossed its tunnel" {
