@@ -1,7 +1,9 @@
 # Notes
 
 ## Open questions about the spec
-None.
+- Should a hint that `z` took back still cost stars? The ticket puts the game "back as it was", but
+  rule 9 gives three stars only before any hint, and the paw print has been seen. With `h` and `z`,
+  the first step of every trench would be free. So the paw print goes, and the hint still counts.
 
 ## Rules that must always hold
 1. Undoing a tunnel never adds or loses a find, and never moves a stone.
@@ -19,6 +21,8 @@ None.
    means a shortest tunnel, found before any hint there.
 10. However the game is stopped, my notebook opens again with all that the screen had shown, unless
     it said "Not saved".
+11. `z` gives back exactly the trench and the tunnel that `c` or `n` took away.
+12. With nothing to take back, `z` changes nothing.
 
 ## Other rules
 - The mole's own square is always empty. It began in a hollow in the top layer, and it's asleep in
@@ -32,7 +36,16 @@ None.
 - Enter keeps the seed for the next level. `n`, or Enter after the last level, takes the next seed
   that gives a different wall. After the largest seed comes 0.
 - A solved trench says only that it's solved, and not why a move was refused.
-- Hints never change the tunnel. Their paw prints stay with their trench for good.
+- Hints never change the tunnel. Their paw prints stay with their trench for good, unless `z` takes
+  one back.
+- `z` takes back my latest `c`, `n` or `h`, and only that one. A `c` with no pieces to lift, or an `h`
+  with no paw print left to show, doesn't count. After `n`, the trench that I left is my place at its
+  level again. After `h`, the next `h` shows the same paw print.
+- `z` ends a replay if it takes something back. The message is then as it was before the key that's
+  taken back, so it says that a move was refused only if it did then.
+- The chance to take back is over once I lay or lift a piece, go on with Enter, choose a level on the
+  page (even the present one) or stop the game. It outlasts a refused move, a replay, a look at the
+  page, Ctrl-Z, and any key that does nothing, such as Backspace with no pieces.
 - Any key that lays or lifts pieces ends a replay, even if its move is refused. So do Space and
   opening the page.
 - If the terminal is too small for the trench, it asks for a larger one, and the game waits. `q`,
@@ -42,9 +55,9 @@ None.
 - Ctrl-H is Backspace, and never a hint.
 - A trench is a level and a seed, so two seeds that give the same wall have their own stars and paw
   prints.
-- A solved tunnel earns one star if I've ever taken a hint in that trench, or else three if no
-  shorter tunnel solves it, or else two. While it's longer than it need be, the message gives the
-  fewest pieces, hint or no hint.
+- A solved tunnel earns one star if I've ever taken a hint in that trench, even one that I took back,
+  or else three if no shorter tunnel solves it, or else two. While it's longer than it need be, the
+  message gives the fewest pieces, hint or no hint.
 - On the page, only `1` to `8`, Tab, `q`, Ctrl-C and Ctrl-Z work. Off it, digits do nothing. The page
   needs the same terminal as the trench that I'm in.
 - A digit goes to the trench that I was last in at that level, with my tunnel, or to my present seed
