@@ -7,6 +7,9 @@ import ./route { followed, has_same_contents }
 import ./shortest { is_shortest, shortest_tunnel }
 import ./wall { Direction, Wall }
 
+// What a slip of the finger can take away, as it was just before one.
+data Checkpoint { seed: u32, attempt: Attempt, outcome: Outcome? }
+
 pub type App {
   pub readonly level: Level,
   pub readonly seed: u32,
@@ -19,6 +22,8 @@ pub type App {
   pub readonly is_page_open: Bool = false,
   // While the tunnel is solved, one of the shortest that would have done.
   shortest: List<Direction>? = none,
+  // What `take_back` would put back, while there's still the chance.
+  before_slip: Checkpoint? = none,
 }
   // However the player got here, the trench is the one that the screen's level and seed give.
   claim @attempt.trench == make_trench(@level, @seed)
@@ -26,6 +31,9 @@ pub type App {
   claim if @replayed is some(pieces) { pieces < @attempt.tunnel.size }
   claim (@shortest is not none) == restores_layers(@attempt.trench, @attempt.tunnel)
   claim if @shortest is some(tunnel) { is_shortest(@attempt.trench, tunnel) }
+  claim if @before_slip is some(earlier) {
+    earlier.attempt.trench == make_trench(@level, earlier.seed)
+  }
   claim @stars() >= stars_earned(self)
   claim every method { keeps_score(self, old @notebook) }
   // The notebook always has the player's place, and going elsewhere leaves it there.
@@ -53,6 +61,7 @@ pub fn App.new(level: Level, seed: u32, take notebook: Notebook) -> App {
   claim never panics
   claim result.level == level and result.seed == seed and result.attempt.tunnel.is_empty()
   claim result.outcome is none and result.replayed is none and not result.is_page_open
+  claim result.before_slip is none
   claim identical(result.notebook.entries, (old notebook).entries)
   claim is_marked(result.notebook, old notebook, level, result.bookmark())
   claim not result.attempt.is_accepted()
@@ -68,6 +77,7 @@ pub fn App.resume(level: Level, first_seed: u32, take notebook: Notebook) -> App
   claim never panics
   claim result.level == level
   claim result.outcome is none and result.replayed is none and not result.is_page_open
+  claim result.before_slip is none
   claim result.bookmark()
     == ((old notebook).bookmarks.get(level) else Bookmark { seed: first_seed, tunnel: [] })
   claim is_marked(result.notebook, old notebook, level, result.bookmark())
@@ -80,6 +90,10 @@ pub fn App.resume(level: Level, first_seed: u32, take notebook: Notebook) -> App
 }
 
 fn App.bookmark(self) -> Bookmark { Bookmark { seed: @seed, tunnel: @attempt.tunnel } }
+
+fn App.checkpoint(self) -> Checkpoint {
+  Checkpoint { seed: @seed, attempt: @attempt, outcome: @outcome }
+}
 
 fn App.id(self) -> TrenchId { TrenchId { level: @level, seed: @seed } }
 
@@ -112,13 +126,21 @@ spec fn is_same_puzzle(after: App, before: App) -> Bool {
     }
 }
 
+// The chance to take back a slip is over once a piece is laid or lifted, and not before.
+spec fn loses_chance_if_changed(after: App, before: App) -> Bool {
+  after.before_slip
+    == if after.attempt.tunnel == before.attempt.tunnel { before.before_slip } else { none }
+}
+
 // Every change to the tunnel goes through here, so that the notebook misses none.
 fn App.change_tunnel(edit self, take attempt: Attempt, outcome: Outcome?) {
   proved require attempt.trench == @attempt.trench
   claim never panics
   claim is_same_puzzle(self, old self)
   claim @attempt == attempt and @outcome == outcome and @replayed is none
+  claim loses_chance_if_changed(self, old self)
 
+  if attempt.tunnel != @attempt.tunnel { @before_slip = none }
   shortest = if attempt.is_accepted() { shortest_tunnel(attempt.trench) } else { none }
   if shortest is some(best) {
     stars: Stars = if @hints() > 0 { 1 } else if attempt.tunnel.size == best.size { 3 } else { 2 }
@@ -135,6 +157,7 @@ pub fn App.extend(edit self, direction: Direction) {
   claim @outcome is some(outcome)
     and outcome == outcome_of(old @attempt, direction)
     and is_move(old @attempt, direction, outcome, @attempt)
+  claim loses_chance_if_changed(self, old self)
 
   // A legal step within the limit is never refused, even once the trench is solved.
   claim if (old @attempt).tunnel.size < @attempt.trench.limit()
@@ -151,6 +174,7 @@ pub fn App.lift(edit self) {
   claim never panics
   claim is_same_puzzle(self, old self) and @replayed is none and @outcome is none
   claim @attempt.tunnel == (old @attempt).tunnel[..max((old @attempt).tunnel.size - 1, 0)]
+  claim loses_chance_if_changed(self, old self)
 
   var attempt = @attempt
   attempt.lift()
@@ -161,8 +185,12 @@ pub fn App.clear(edit self) {
   claim never panics
   claim is_same_puzzle(self, old self) and @replayed is none and @outcome is none
   claim @attempt.tunnel.is_empty()
+  claim @before_slip
+    == if (old @attempt).tunnel.is_empty() { old @before_slip } else { (old self).checkpoint() }
 
+  earlier = @checkpoint()
   @change_tunnel(Attempt.new(@attempt.trench), none)
+  if not earlier.attempt.tunnel.is_empty() { @before_slip = earlier }
 }
 
 // A hint leaves the tunnel alone, since that may be on its way to another solution.
@@ -239,9 +267,8 @@ spec fn is_next_trench(after: App, before: App) -> Bool {
     }
 }
 
-// Swaps this trench for another of the same level. The early levels have few enough trenches that
-// the next seed may give this one again.
-pub fn App.replace_trench(edit self) {
+// The early levels have few enough trenches that the next seed may give this one again.
+fn App.start_next_trench(edit self) {
   claim never panics
   claim is_next_trench(self, old self)
 
@@ -249,6 +276,32 @@ pub fn App.replace_trench(edit self) {
   while make_trench(@level, seed).muddled == @attempt.trench.muddled { seed +%= 1 }
 
   self = App.new(@level, seed, @notebook)
+}
+
+// Swaps this trench for another of the same level.
+pub fn App.replace_trench(edit self) {
+  claim never panics
+  claim is_next_trench(App { ..self, before_slip: none }, old self)
+  claim @before_slip == (old self).checkpoint()
+
+  earlier = @checkpoint()
+  @start_next_trench()
+  @before_slip = earlier
+}
+
+// Puts the game back as it was before the latest `clear` or `replace_trench`.
+pub fn App.take_back(edit self) {
+  claim never panics
+  claim if old @before_slip is some(earlier) {
+    @checkpoint() == earlier and @level == old @level and @replayed is none and @before_slip is none
+  } else {
+    identical(self, old self)
+  }
+
+  earlier = @before_slip else return
+  var app = App.new(@level, earlier.seed, @notebook)
+  app.change_tunnel(earlier.attempt, earlier.outcome)
+  self = app
 }
 
 // Moves on from a solved trench. After the last level there are more of the same.
@@ -266,7 +319,7 @@ pub fn App.advance(edit self) {
 
   if not @attempt.is_accepted() { return }
   if @level == last_level {
-    @replace_trench()
+    @start_next_trench()
   } else {
     self = App.new(@level + 1, @seed, @notebook)
   }

@@ -5,6 +5,9 @@ import ./levels { make_trench }
 import ./shortest { shortest_tunnel }
 import ./sketch { sketch }
 
+// The game before a key that `z` can take back.
+pub data Earlier { seed: u32, tunnel: Text, refusal: Text }
+
 // A wall is a sketch, and a route is the keys that lay it.
 pub data Model {
   level: Int,
@@ -19,6 +22,7 @@ pub data Model {
   refusal: Text = "",
   // The seed and the tunnel that each level was left with.
   left_with: Map<Int, (u32, Text)> = Map(),
+  earlier: Earlier? = none,
   is_page_open: Bool = false,
   columns: Int = 80,
   rows: Int = 24,
@@ -119,7 +123,13 @@ fn Model.go_to(edit self, level: Int) {
   @left_with[@level] = (@seed, @tunnel)
   (seed, tunnel) = copy (@left_with.get(level) else (@seed, Text()))
   @deal(level, seed)
-  (@tunnel, @is_page_open) = (tunnel, false)
+  (@tunnel, @is_page_open, @earlier) = (tunnel, false, none)
+}
+
+fn Model.take_back(edit self) {
+  earlier = @earlier.take() else return
+  @deal(@level, earlier.seed)
+  (@tunnel, @refusal) = (earlier.tunnel, earlier.refusal)
 }
 
 pub fn Model.needed_rows(self) -> Int { [18, 18, 20, 20, 22, 22, 24, 24][@level - 1] }
@@ -134,6 +144,8 @@ pub fn Model.press(edit self, key: u8) {
     return
   }
 
+  before = Earlier { seed: @seed, tunnel: @tunnel, refusal: @refusal }
+  if key == 'n' or (key == 'c' and @tunnel != "") { @earlier = before }
   if "wasduc".has(key) { (@replayed, @refusal) = (none, "") }
   match key {
     'w' | 'a' | 's' | 'd' => @lay(key)
@@ -142,12 +154,15 @@ pub fn Model.press(edit self, key: u8) {
     ' ' => @replayed = if @replayed is none and @tunnel != "" { 0 } else { none }
     'h' => @hints_taken[(@level, @seed)] = min(@hints() + 1, @trail.size)
     'n' => @deal_another()
+    'z' => @take_back()
     '\r' if @is_solved_by(@tunnel) => {
+      @earlier = none
       if @level < 8 { @deal(@level + 1, @seed) } else { @deal_another() }
     }
     else => {}
   }
 
+  if "wasdu".has(key) and @tunnel != before.tunnel { @earlier = none }
   @score()
 }
 

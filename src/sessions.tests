@@ -77,6 +77,34 @@ test "however a game is stopped, the next opens where it was" with scenarios {
   })
 }
 
+test "a trench that z gave back is saved, however the game is stopped" with scenarios {
+  how = each(Stop.all)
+  scenarios.run(main.main, autostart: false, () => {
+    first = start_game("--level 1 --seed 1")
+    press(first, "awn", "seed 2\n")
+    press(first, "z", "seed 1\n")
+    stop(first, how)
+
+    second = start_game()
+    press(second, "", "Level 1 of 8, seed 1\n")
+    press(second, "", "Pieces 2/4    ← ↑ ·")
+  })
+}
+
+test "the next game has nothing to take back" with scenarios {
+  scenarios.run(main.main, autostart: false, () => {
+    first = start_game("--level 2 --seed 1")
+    press(first, "dss", "Pieces 3/7")
+    press(first, "c", "Pieces 0/7")
+    quit(first)
+
+    // The paw print shows that the z before it has been read.
+    second = start_game()
+    press(second, "zh", "Paw prints")
+    expect screen(second).contains("Pieces 0/7")
+  })
+}
+
 test "a replay and an open page aren't kept" with scenarios {
   (key, shown) = each((" ", "Undoing your tunnel"), ("\t", "Field notebook"))
   scenarios.run(main.main, autostart: false, () => {

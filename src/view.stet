@@ -94,6 +94,7 @@ fn handle_trench_keys(edit app: App) {
   if is_letter_pressed('h') { app.give_hint() }
   if ui.is_pressed(:enter) { app.advance() }
   if is_letter_pressed('n') { app.replace_trench() }
+  if is_letter_pressed('z') { app.take_back() }
 }
 
 // Caps Lock makes no difference.
@@ -149,6 +150,7 @@ fn trench_screen(app: App) {
     ("Arrows", "lay a piece"),
     ("Backspace", "lift one"),
     ("c", "clear"),
+    ("z", "take back"),
     ("Tab", "notebook"),
   ])
   key_help([

@@ -312,6 +312,99 @@ test "the key help mentions Tab, and that a hint costs stars" {
   expect screen_after("").contains(each("Tab notebook", "h hint (costs stars)"))
 }
 
+test "the key help mentions z, even on the smallest terminal" {
+  var game = Game()
+  screen = game.resize(80, 18)
+  expect screen.contains("c clear  z take back  Tab notebook") and screen.contains("q quit")
+  expect not screen.contains("…")
+}
+
+test "z gives back the tunnel that c lifted, and a second z leaves it" {
+  var game = Game(8)
+  before = game.press("wwwdssdw")
+  expect before.contains("Pieces 8/24   ↑ ↑ ↑ → ↓ ↓ → ↑ ·")
+  expect game.press("c").contains("Pieces 0/24")
+  expect game.press(each("z", "Z")) == before
+  expect game.press("z") == before
+  expect first_line(game.press("wasawdwdsddw")).contains("★★★")
+}
+
+test "a c with no pieces to lift isn't the latest, and laying a piece ends the chance" {
+  var game = Game(2)
+  expect game.press("dssccz").contains("Pieces 3/7    → ↓ ↓ ·")
+  expect game.press("cdz").contains("Pieces 1/7    → ·")
+}
+
+test "z gives back the trench that n left, which is the place at its level again" {
+  var game = Game()
+  fresh = game.press("awn")
+  expect fresh.contains("seed 2\n") and fresh.contains("Pieces 0/4")
+  back = game.press("z")
+  expect back.contains("seed 1\n") and back.contains("Pieces 2/4    ← ↑ ·")
+  expect level_lines(game.press("\t"))[0] == "> Level 1 0 solved 0 stars seed 1"
+  expect game.press("2\t1") == back
+}
+
+test "z goes back just one step" {
+  var game = Game()
+  expect game.press("awnn").contains("seed 3\n")
+  back = game.press("z")
+  expect back.contains("seed 2\n") and back.contains("Pieces 0/4")
+  expect game.press("z") == back
+}
+
+test "z gives back the trench that n left, even if n skipped a seed or went around to 0" {
+  var game = Game(1, each(u32(2393), u32.max_value()))
+  before = game.press("")
+  expect game.press("nz") == before
+}
+
+test "z gives back the whole screen, with its stars, its paw prints and its message" {
+  var game = Game(8)
+  before = game.press(each(long_way, short_way, "hhww", "wwwwwww"))
+  expect game.press(each("cz", "nz", "czcz", "nzcz")) == before
+}
+
+test "z does nothing on the page, and the chance outlasts that and a refused move" {
+  var game = Game()
+  expect game.press("awcs").contains("The trench ends there.")
+  expect game.press("\tz\t").contains("Pieces 0/4")
+  back = game.press("z")
+  expect back.contains("Pieces 2/4    ← ↑ ·") and back == screen_after("aw")
+}
+
+test "the chance outlasts any key that does nothing" {
+  idle = each("u", backspace, "c", " ", "\r", "1", "x", "\t9\t")
+  expect screen_after("aw{each("c", "n")}{idle}z") == screen_after("aw")
+}
+
+test "with nothing to take back, z leaves a replay and a refusal alone" {
+  var game = Game()
+  screen = game.press(each("", "aw ", "s", "awcz ", "awcau", "awdw", "awdw\r"))
+  before = game.app
+  expect game.press("z") == screen and game.app == before
+}
+
+test "choosing a level on the page ends the chance, even if it's the present one" {
+  var game = Game(2)
+  screen = game.press("dssc\t{each("2", "1\t2")}")
+  expect screen.contains("Pieces 0/7") and game.press("z") == screen
+}
+
+test "Enter can't be taken back, even on the last level, where it does as n does" {
+  var game = Game(8)
+  screen = game.press("{short_way}\r")
+  expect screen.contains("seed 2\n") and game.press("z") == screen
+}
+
+test "z waits for a terminal that's large enough, and isn't kept for later" {
+  var game = Game()
+  cleared = game.press("awc")
+  _ = game.resize(60, 24)
+  _ = game.press("z")
+  expect game.resize(80, 24) == cleared and game.press("z") == screen_after("aw")
+}
+
 // Returns the page's line for each level, with single spaces between its words.
 fn level_lines(screen: Str) -> List<Text> {
   screen.lines()
@@ -665,6 +758,7 @@ type Action =
   | hint
   | enter
   | replace
+  | take_back
   | solve
   | tab
   | digit(Level)
@@ -690,6 +784,7 @@ test "the screen agrees with a plain model, whatever the player does" (
       :hint => "h"
       :enter => "\r"
       :replace => "n"
+      :take_back => "z"
       :tab => "\t"
       :digit(number) => "{number}"
       :visit(number) => if model.is_page_open { "{number}" } else { "\t{number}" }
@@ -720,6 +815,14 @@ test "the screen agrees with a plain model, whatever the player does" (
 
   game.resize_with(edit model, 80, 24)
   game.press_with(edit model, "")
+}
+
+test "z does as the model says, whichever two keys came before it" {
+  keys = ["a", "s", "u", "c", " ", "h", "n", "\r", "z", "\t", "\t1"]
+  var game = Game(), model = Model(1, 1)
+  game.press_with(edit model, each("aw", "awdw", "hhhaw"))
+  game.press_with(edit model, "{each(keys)}{each(keys)}z")
+  game.press_with(edit model, "z")
 }
 
 test "a key behind Enter does as the model says, whether or not the next trench fits" {
