@@ -5,13 +5,17 @@
 import io
 import system
 import ./notebook { Notebook }
-import ./notebook_format { Unreadable, copy_offsets, decode, encode, half_size, signature }
+import ./notebook_format {
+  Unreadable, copy_offsets, decode, encode, half_size, signature, whole_copy,
+}
 
 pub type NotebookFile {
   path: Path,
   locked: io.File,
   // What the file held when it was opened, or after the last save that worked.
   pub readonly saved: Notebook,
+  // That notebook as the file has it. An earlier release's bytes aren't those that `encode` gives.
+  saved_bytes: List<u8>,
   // True if the last save, in this game or an earlier one, failed or was cut short.
   is_unfinished: Bool,
 }
@@ -25,15 +29,13 @@ pub type OpenError =
 // Opens and locks the file, without changing it. If it's missing, it's made from `if_missing`.
 pub fn NotebookFile.open(path: Path, if_missing: Notebook) -> NotebookFile {
   locked = open_or_make(path, if_missing) catch io.Error(e) { fail OpenError.unreadable(e.reason) }
-  (saved, size) = lock_and_read(locked) catch e {
+  lock_and_read(path, locked) catch e {
     fail match e {
       io.Error { reason: :busy, .. } => OpenError.in_use
       io.Error(error) => OpenError.unreadable(error.reason)
       Unreadable(reason) => OpenError.refused(reason)
     }
   }
-
-  NotebookFile { path, locked, saved, is_unfinished: size != encode(saved).size }
 }
 
 fn open_or_make(path: Path, notebook: Notebook) -> io.File {
@@ -59,8 +61,7 @@ fn open_read_only(path: Path) -> io.File {
   }
 }
 
-// Returns the notebook and the file's size.
-fn lock_and_read(file: io.File) -> (Notebook, Size) {
+fn lock_and_read(path: Path, take file: io.File) -> NotebookFile {
   file.lock(wait: 0s)
 
   // Some other file may be too large to read.
@@ -70,7 +71,9 @@ fn lock_and_read(file: io.File) -> (Notebook, Size) {
   }
 
   contents = file.read_all()
-  (decode(contents), contents.size)
+  saved_bytes = whole_copy(contents)
+  is_unfinished = contents.size != saved_bytes.size
+  NotebookFile { path, locked: file, saved: decode(saved_bytes), saved_bytes, is_unfinished }
 }
 
 // Returns true if the file now has this notebook, and would keep it through a power cut.
@@ -78,28 +81,30 @@ pub fn NotebookFile.save(edit self, notebook: Notebook) -> Bool {
   claim if result { @saved == notebook }
 
   if notebook == @saved and not @is_unfinished { return true }
-  @write(notebook) catch _ {
+  encoded = encode(notebook)
+  @write(encoded) catch _ {
     @is_unfinished = true
     return false
   }
 
-  (@saved, @is_unfinished) = (notebook, false)
+  (@saved, @saved_bytes, @is_unfinished) = (notebook, encoded, false)
   true
 }
 
-fn NotebookFile.write(edit self, notebook: Notebook) {
+fn NotebookFile.write(edit self, encoded: [u8]) {
   // If the file has been removed, it's made again. One that has taken its name is used only if it
   // has the same notebook.
   if not (io.stat(@path) is some(named) and named.is_same_file(@locked.stat())) {
     other = NotebookFile.open(@path, if_missing: @saved)
     if other.saved != @saved { fail @locked.error(:changed) }
+    @saved_bytes = other.saved_bytes
     @locked = take other.locked
   }
 
   // A handle is no use once a sync has failed, so each save has its own.
   file = io.open_to_write(@path, create: false)
   if not file.stat().is_same_file(@locked.stat()) { fail file.error(:changed) }
-  overwrite(file, encode(@saved), encode(notebook))
+  overwrite(file, @saved_bytes, encoded)
 }
 
 // Wherever this stops, the file has a whole copy of the old contents or of the new.

@@ -1,5 +1,6 @@
 import file_details
 import system { FakeDisk }
+import ./first_release { first_release_file }
 import ./notebook { TrenchId }
 
 with Fs, Disk, FileInfo, FileControl = FakeDisk.new()
@@ -141,4 +142,31 @@ test "a game finishes a save that was cut short, even if nothing has changed" {
   _ = take next
   Disk.restart(each(0..10))
   expect open().saved == shown
+}
+
+test "the first release's file isn't written until its notebook has changed" {
+  Fs.files["book"] = first_release_file()
+  file_details.chmod("book", each(0o444, 0o644))
+  var file = open()
+  expect file.save(decode(first_release_file())) and io.read("book") == first_release_file()
+}
+
+test "a power cut at any point of the first save over the first release's file loses nothing" {
+  io.save("book", first_release_file())
+  var file = open()
+  before = file.saved
+
+  // A backup of it may have been put back, after a save in today's layout.
+  if each(false, true) {
+    expect file.save(with_solved(1)) and file.save(before)
+    io.save("book", first_release_file())
+  }
+
+  Fs.garbles_torn_writes = each(false, true)
+  Disk.power_loss_after = each(0..=10)
+  is_saved = file.save(with_solved(2))
+  _ = take file
+  Disk.restart(each(0..10))
+  reopened = open()
+  expect reopened.saved == with_solved(2) or (not is_saved and reopened.saved == before)
 }

@@ -31,12 +31,16 @@ pub fn copy_offsets(file_size: Size) -> List<Size> {
 }
 
 pub fn decode(contents: [u8]) -> Notebook {
+  // This also tests the Notebook's claims, such as that each tunnel can be laid in its trench.
+  bytes.try_decode<Notebook>(whole_copy(contents)[body_at..]) else fail Unreadable.damaged
+}
+
+// Returns the first copy in a file that's neither cut short nor changed.
+pub fn whole_copy(contents: [u8]) -> [u8] {
   for at in copy_offsets(contents.size) {
     body = whole_body(contents[at..]) else continue
     if body_at + body.size != contents.size and not has_two_halves(contents.size) { break }
-
-    // This also tests the Notebook's claims, such as that each tunnel can be laid in its trench.
-    return bytes.try_decode<Notebook>(body) else fail Unreadable.damaged
+    return contents[at..at + body_at + body.size]
   }
 
   fail if contents.starts_with(signature) { Unreadable.damaged } else { Unreadable.not_a_notebook }

@@ -1,5 +1,5 @@
-import codec
 import ./app { App }
+import ./first_release { first_release_file }
 import ./notebook { Bookmark, Entry, TrenchId }
 import ./sketch { steps }
 
@@ -74,8 +74,5 @@ test "a notebook that no game could have written is damaged, even if its checksu
 }
 
 test "a notebook that the first release wrote still opens" {
-  hex = "eb80f2b83a000000"
-    + "83df4915baabed640182e9ec35f00164c03afec06348c00655c0634802"
-    + "82e9ec35f00162c00655c0ac84026282447ce9ec0101820d62767c0301"
-  expect decode(concat([signature, codec.from_hex(hex) else panic("it's hex")])) == played()
+  expect decode(first_release_file()) == played()
 }
