@@ -7,8 +7,8 @@ import ./route { followed, has_same_contents }
 import ./shortest { is_shortest, shortest_tunnel }
 import ./wall { Direction, Wall }
 
-// What a slip of the finger can take away, as it was just before one.
-data Checkpoint { seed: u32, attempt: Attempt, outcome: Outcome? }
+// What a slip of the finger can change, as it was just before one.
+data Checkpoint { seed: u32, attempt: Attempt, outcome: Outcome?, hints: Size }
 
 pub type App {
   pub readonly level: Level,
@@ -33,9 +33,12 @@ pub type App {
   claim if @shortest is some(tunnel) { is_shortest(@attempt.trench, tunnel) }
   claim if @before_slip is some(earlier) {
     earlier.attempt.trench == make_trench(@level, earlier.seed)
+      and earlier.hints <= @notebook.entry(TrenchId { level: @level, seed: earlier.seed }).hints
   }
   claim @stars() >= stars_earned(self)
+  claim if @hints() > 0 { @was_hinted() }
   claim every method { keeps_score(self, old @notebook) }
+  claim every method { keeps_paw_prints(self, old self) }
   // The notebook always has the player's place, and going elsewhere leaves it there.
   claim @notebook.present_level == @level and @notebook.bookmarks.get(@level) == @bookmark()
   claim every method { is_marked(@notebook, old @notebook, @level, @bookmark()) }
@@ -43,7 +46,7 @@ pub type App {
 // What the tunnel is worth as it stands.
 spec fn stars_earned(app: App) -> Int {
   if not restores_layers(app.attempt.trench, app.attempt.tunnel) { return 0 }
-  if app.hints() > 0 { return 1 }
+  if app.was_hinted() { return 1 }
   if is_shortest(app.attempt.trench, app.attempt.tunnel) { 3 } else { 2 }
 }
 
@@ -52,7 +55,28 @@ spec fn keeps_score(after: App, before: Notebook) -> Bool {
   every id: TrenchId {
     after.notebook.entry(id).stars
         == max(before.entry(id).stars, if id == after.id() { stars_earned(after) } else { 0 })
-      and after.notebook.entry(id).hints >= before.entry(id).hints
+      and (after.notebook.entry(id).was_hinted() or not before.entry(id).was_hinted())
+  }
+}
+
+// No trench loses a paw print, unless that came from a slip that could still be taken back.
+spec fn keeps_paw_prints(after: App, before: App) -> Bool {
+  every id: TrenchId {
+    if before.before_slip is some(earlier)
+        and id.level == before.level
+        and id.seed == earlier.seed {
+      after.notebook.entry(id).hints >= earlier.hints
+    } else {
+      after.notebook.entry(id).hints >= before.notebook.entry(id).hints
+    }
+  }
+}
+
+// Every trench has the paw prints that it had, and they cost what they did.
+spec fn has_same_hints(after: Notebook, before: Notebook) -> Bool {
+  every id: TrenchId {
+    after.entry(id).hints == before.entry(id).hints
+      and after.entry(id).was_hinted() == before.entry(id).was_hinted()
   }
 }
 
@@ -81,7 +105,7 @@ pub fn App.resume(level: Level, first_seed: u32, take notebook: Notebook) -> App
   claim result.bookmark()
     == ((old notebook).bookmarks.get(level) else Bookmark { seed: first_seed, tunnel: [] })
   claim is_marked(result.notebook, old notebook, level, result.bookmark())
-  claim keeps_score(result, old notebook)
+  claim keeps_score(result, old notebook) and has_same_hints(result.notebook, old notebook)
 
   bookmark = notebook.bookmarks.get(level) else return App.new(level, first_seed, notebook)
   var app = App.new(level, bookmark.seed, notebook)
@@ -92,7 +116,7 @@ pub fn App.resume(level: Level, first_seed: u32, take notebook: Notebook) -> App
 fn App.bookmark(self) -> Bookmark { Bookmark { seed: @seed, tunnel: @attempt.tunnel } }
 
 fn App.checkpoint(self) -> Checkpoint {
-  Checkpoint { seed: @seed, attempt: @attempt, outcome: @outcome }
+  Checkpoint { seed: @seed, attempt: @attempt, outcome: @outcome, hints: @hints() }
 }
 
 fn App.id(self) -> TrenchId { TrenchId { level: @level, seed: @seed } }
@@ -100,6 +124,8 @@ fn App.id(self) -> TrenchId { TrenchId { level: @level, seed: @seed } }
 pub fn App.stars(self) -> Stars { @notebook.entry(@id()).stars }
 
 pub fn App.hints(self) -> Size { @notebook.entry(@id()).hints }
+
+fn App.was_hinted(self) -> Bool { @notebook.entry(@id()).was_hinted() }
 
 // Returns the fewest pieces that solve the trench, while the tunnel solves it with more.
 pub fn App.fewer_pieces(self) -> Size? {
@@ -121,9 +147,7 @@ spec fn is_same_puzzle(after: App, before: App) -> Bool {
   after.level == before.level
     and after.seed == before.seed
     and after.attempt.trench == before.attempt.trench
-    and every id: TrenchId {
-      after.notebook.entry(id).hints == before.notebook.entry(id).hints
-    }
+    and has_same_hints(after.notebook, before.notebook)
 }
 
 // The chance to take back a slip is over once a piece is laid or lifted, and not before.
@@ -143,7 +167,7 @@ fn App.change_tunnel(edit self, take attempt: Attempt, outcome: Outcome?) {
   if attempt.tunnel != @attempt.tunnel { @before_slip = none }
   shortest = if attempt.is_accepted() { shortest_tunnel(attempt.trench) } else { none }
   if shortest is some(best) {
-    stars: Stars = if @hints() > 0 { 1 } else if attempt.tunnel.size == best.size { 3 } else { 2 }
+    stars: Stars = if @was_hinted() { 1 } else if attempt.tunnel.size == best.size { 3 } else { 2 }
     @notebook.award(@id(), stars)
   }
 
@@ -196,13 +220,18 @@ pub fn App.clear(edit self) {
 // A hint leaves the tunnel alone, since that may be on its way to another solution.
 pub fn App.give_hint(edit self) {
   claim never panics
-  claim self == App { ..old self, notebook: @notebook }
+  claim self == App { ..old self, notebook: @notebook, before_slip: @before_slip }
   claim has_only_changed(@notebook, old @notebook, @id(), Entry {
-    stars: (old self).stars(),
+    ..(old @notebook).entry(@id()),
     hints: min((old self).hints() + 1, @attempt.trench.limit()),
   })
 
+  claim @before_slip
+    == if @hints() == (old self).hints() { old @before_slip } else { (old self).checkpoint() }
+
+  earlier = @checkpoint()
   @notebook.add_hint(@id())
+  if @hints() > earlier.hints { @before_slip = earlier }
 }
 
 // Undoes the tunnel again from its start, a piece at a time, or cuts that short.
@@ -289,7 +318,7 @@ pub fn App.replace_trench(edit self) {
   @before_slip = earlier
 }
 
-// Puts the game back as it was before the latest `clear` or `replace_trench`.
+// Puts the game back as it was before the latest `clear`, `replace_trench` or `give_hint`.
 pub fn App.take_back(edit self) {
   claim never panics
   claim if old @before_slip is some(earlier) {
@@ -298,8 +327,15 @@ pub fn App.take_back(edit self) {
     identical(self, old self)
   }
 
+  // It never makes a hint free, and never costs stars as one would.
+  claim every id: TrenchId {
+    @notebook.entry(id).was_hinted() == (old @notebook).entry(id).was_hinted()
+  }
+
   earlier = @before_slip else return
-  var app = App.new(@level, earlier.seed, @notebook)
+  var notebook = @notebook
+  notebook.take_back_hints(TrenchId { level: @level, seed: earlier.seed }, earlier.hints)
+  var app = App.new(@level, earlier.seed, notebook)
   app.change_tunnel(earlier.attempt, earlier.outcome)
   self = app
 }

@@ -6,7 +6,7 @@ import ./shortest { shortest_tunnel }
 import ./sketch { sketch }
 
 // The game before a key that `z` can take back.
-pub data Earlier { seed: u32, tunnel: Text, refusal: Text }
+pub data Earlier { seed: u32, tunnel: Text, refusal: Text, hints: Int }
 
 // A wall is a sketch, and a route is the keys that lay it.
 pub data Model {
@@ -18,6 +18,8 @@ pub data Model {
   // These have an entry for each level and seed.
   hints_taken: Map<(Int, u32), Int> = Map(),
   best_stars: Map<(Int, u32), Int> = Map(),
+  // The trenches where a paw print has ever been shown.
+  hinted: Set<(Int, u32)> = Set(),
   replayed: Int? = none,
   refusal: Text = "",
   // The seed and the tunnel that each level was left with.
@@ -84,7 +86,7 @@ pub fn Model.fewest(self) -> Int { shortest_tunnel(make_trench(@level, @seed)).s
 
 fn Model.score(edit self) {
   if not @is_solved_by(@tunnel) { return }
-  earned = if @hints() > 0 { 1 } else if @tunnel.size > @fewest() { 2 } else { 3 }
+  earned = if @hinted.has((@level, @seed)) { 1 } else if @tunnel.size > @fewest() { 2 } else { 3 }
   @best_stars[(@level, @seed)] = max(@stars(), earned)
 }
 
@@ -130,6 +132,7 @@ fn Model.take_back(edit self) {
   earlier = @earlier.take() else return
   @deal(@level, earlier.seed)
   (@tunnel, @refusal) = (earlier.tunnel, earlier.refusal)
+  @hints_taken[(@level, @seed)] = earlier.hints
 }
 
 pub fn Model.needed_rows(self) -> Int { [18, 18, 20, 20, 22, 22, 24, 24][@level - 1] }
@@ -144,8 +147,12 @@ pub fn Model.press(edit self, key: u8) {
     return
   }
 
-  before = Earlier { seed: @seed, tunnel: @tunnel, refusal: @refusal }
-  if key == 'n' or (key == 'c' and @tunnel != "") { @earlier = before }
+  before = Earlier { seed: @seed, tunnel: @tunnel, refusal: @refusal, hints: @hints() }
+  if key == 'n' or (key == 'c' and @tunnel != "") or (key == 'h' and @hints() < @trail.size) {
+    @earlier = before
+  }
+
+  if key == 'h' { @hinted.add((@level, @seed)) }
   if "wasduc".has(key) { (@replayed, @refusal) = (none, "") }
   match key {
     'w' | 'a' | 's' | 'd' => @lay(key)

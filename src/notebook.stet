@@ -10,8 +10,11 @@ pub type Stars = Int where 0 <= it <= most_stars
 // Two seeds are two trenches, even if they give the same wall.
 pub data TrenchId { level: Level, seed: u32 }
 
-// `hints` is how many steps of the mole's own trail have been given away.
-pub data Entry { stars: Stars = 0, hints: Size = 0 }
+// `hints` is how many steps of the mole's own trail are shown as paw prints.
+pub data Entry { stars: Stars = 0, hints: Size = 0, took_back_hint: Bool = false }
+
+// A paw print that was taken back has still been seen.
+pub fn Entry.was_hinted(self) -> Bool { @hints > 0 or @took_back_hint }
 
 // The trench that the player was last in at some level, and the tunnel that they left there.
 pub data Bookmark { seed: u32, tunnel: List<Direction> }
@@ -70,6 +73,22 @@ pub fn Notebook.add_hint(edit self, id: TrenchId) {
   entry = @entry(id)
   if entry.hints < piece_limit(id.level) {
     @entries[id] = Entry { ..entry, hints: entry.hints + 1 }
+  }
+}
+
+// Takes back any paw prints after the first `kept`.
+pub fn Notebook.take_back_hints(edit self, id: TrenchId, kept: Size) {
+  claim has_only_changed(self, old self, id, Entry {
+    stars: (old self).entry(id).stars,
+    hints: min((old self).entry(id).hints, kept),
+    took_back_hint: @entry(id).took_back_hint,
+  })
+
+  claim @entry(id).was_hinted() == (old self).entry(id).was_hinted()
+
+  entry = @entry(id)
+  if kept < entry.hints {
+    @entries[id] = Entry { ..entry, hints: kept, took_back_hint: true }
   }
 }
 

@@ -4,6 +4,7 @@ import server/scenarios {
   HostProcess, becomes_true, main_host, power_loss, read_file, run_command, start_command, wait,
   write_file,
 }
+import ./first_release { first_release_file }
 import ./main
 
 fn screen(game: HostProcess) -> Text {
@@ -88,6 +89,41 @@ test "a trench that z gave back is saved, however the game is stopped" with scen
     second = start_game()
     press(second, "", "Level 1 of 8, seed 1\n")
     press(second, "", "Pieces 2/4    ← ↑ ·")
+  })
+}
+
+test "a paw print that z took back is gone in the next game, where h shows it" with scenarios {
+  scenarios.run(main.main, autostart: false, () => {
+    first = start_game("--level 2 --seed 1")
+    press(first, "hhh", "Paw prints    → ↓ ↓\n")
+    press(first, "z", "Paw prints    → ↓\n")
+    quit(first)
+
+    second = start_game()
+    press(second, "", "Paw prints    → ↓\n")
+    press(second, "h", "Paw prints    → ↓ ↓\n")
+  })
+}
+
+test "a hint that z took back still costs stars in the next game" with scenarios {
+  scenarios.run(main.main, autostart: false, () => {
+    first = start_game("--level 1 --seed 1")
+    first.type_text("hz")
+    quit(first)
+
+    second = start_game()
+    press(second, "awdw", "★☆☆")
+    expect not screen(second).contains("Paw prints")
+  })
+}
+
+test "a game opens the first release's notebook with all that's in it" with scenarios {
+  scenarios.run(main.main, autostart: false, () => {
+    write_file("book", first_release_file())
+    game = start_game()
+    press(game, "", "Pieces 2/7    → ↓ ·")
+    press(game, "\t1", "★★★  Level 1 of 8, seed 1\n")
+    press(game, "", "Pieces 4/4    ← ↑ → ↑\nPaw prints    ←\n")
   })
 }
 

@@ -385,6 +385,52 @@ test "with nothing to take back, z leaves a replay and a refusal alone" {
   expect game.press("z") == screen and game.app == before
 }
 
+test "z takes back the latest paw print, and the next h shows it again" {
+  var game = Game(2)
+  three = game.press("hhh")
+  expect three.contains("Paw prints    → ↓ ↓\n")
+  two = game.press("z")
+  expect two.contains("Paw prints    → ↓\n") and game.press("z") == two
+  expect game.press("h") == three
+}
+
+test "z takes back only the latest of c, n and h" {
+  (first, latest) = each(("c", "h"), ("n", "h"), ("h", "c"), ("h", "n"), ("c", "n"))
+  expect screen_after("aw{first}{latest}zz") == screen_after("aw{first}")
+}
+
+test "an h with no paw print left to show isn't the latest" {
+  expect screen_after("hhhhhz") == screen_after("hhh")
+  expect screen_after("hhhhawchz") == screen_after("hhhhaw")
+}
+
+test "z ends a replay when it takes something back" {
+  keys = each("aw h", "awh ")
+  expect screen_after(keys).contains("Undoing your tunnel")
+  expect screen_after("{keys}z") == screen_after("aw")
+}
+
+test "a paw print stays once a piece is laid or lifted, or Enter goes on" {
+  keys = each("awdhw", "awdhu", "awdhwu", "awdha", "awdwh\r\t1")
+  expect screen_after("{keys}z") == screen_after(keys)
+  expect screen_after("awdwh\rz\t1").contains("Paw prints    ←\n")
+}
+
+test "a move that's refused for a stone or for want of pieces leaves the chance" {
+  (tunnel, refused) = each(("d", "d"), ("wddd", "d"))
+  expect screen_after("{tunnel}h{refused}z") == screen_after(tunnel)
+}
+
+test "a hint that's taken back has been seen, so even a shortest tunnel earns one star" {
+  screen = screen_after("hz{each("", "nz", "\t2\t1")}awdw")
+  expect first_line(screen).contains("★☆☆") and not screen.contains("Paw prints")
+}
+
+test "a hint that's taken back costs no stars that were earned, and none in another trench" {
+  expect screen_after("awdwhz") == screen_after("awdw")
+  expect first_line(screen_after("hznsdww")).contains("★★★")
+}
+
 test "choosing a level on the page ends the chance, even if it's the present one" {
   var game = Game(2)
   screen = game.press("dssc\t{each("2", "1\t2")}")
@@ -393,7 +439,7 @@ test "choosing a level on the page ends the chance, even if it's the present one
 
 test "Enter can't be taken back, even on the last level, where it does as n does" {
   var game = Game(8)
-  screen = game.press("{short_way}\r")
+  screen = game.press("{short_way}{each("", "h")}\r")
   expect screen.contains("seed 2\n") and game.press("z") == screen
 }
 

@@ -23,8 +23,16 @@ fn main() {
     first.wait_for("Pieces {i + 1}/24")
   }
 
-  first.kill()
   Console.print("starting took {started - began}, and a key {(Clock.monotonic() - started) / 24}")
+  for (slip, shown) in [("c", "Pieces 0/24"), ("n", "seed 2"), ("h", "Paw prints")] {
+    first.press(slip)
+    first.wait_for(shown)
+    first.press("z")
+    first.wait_for("Pieces 24/24")
+    while first.screen().contains(shown) { first.read_more("{slip} taken back") }
+  }
+
+  first.kill()
 
   var second = Game.start()
   second.wait_for("★★☆  Level 8 of 8, seed 1")
