@@ -36,7 +36,6 @@ pub type App {
       and earlier.hints <= @notebook.entry(TrenchId { level: @level, seed: earlier.seed }).hints
   }
   claim @stars() >= stars_earned(self)
-  claim if @hints() > 0 { @was_hinted() }
   claim every method { keeps_score(self, old @notebook) }
   claim every method { keeps_paw_prints(self, old self) }
   // The notebook always has the player's place, and going elsewhere leaves it there.
@@ -50,7 +49,7 @@ spec fn stars_earned(app: App) -> Int {
   if is_shortest(app.attempt.trench, app.attempt.tunnel) { 3 } else { 2 }
 }
 
-// Every trench has the most stars that it has earned, and no hint is ever forgotten.
+// Every trench has the most stars that it has earned, and never forgets that it was hinted.
 spec fn keeps_score(after: App, before: Notebook) -> Bool {
   every id: TrenchId {
     after.notebook.entry(id).stars
@@ -299,7 +298,7 @@ spec fn is_next_trench(after: App, before: App) -> Bool {
 // The early levels have few enough trenches that the next seed may give this one again.
 fn App.start_next_trench(edit self) {
   claim never panics
-  claim is_next_trench(self, old self)
+  claim is_next_trench(self, old self) and identical(@notebook.entries, (old @notebook).entries)
 
   var seed = @seed +% 1
   while make_trench(@level, seed).muddled == @attempt.trench.muddled { seed +%= 1 }
@@ -311,6 +310,7 @@ fn App.start_next_trench(edit self) {
 pub fn App.replace_trench(edit self) {
   claim never panics
   claim is_next_trench(App { ..self, before_slip: none }, old self)
+  claim identical(@notebook.entries, (old @notebook).entries)
   claim @before_slip == (old self).checkpoint()
 
   earlier = @checkpoint()
@@ -325,6 +325,10 @@ pub fn App.take_back(edit self) {
     @checkpoint() == earlier and @level == old @level and @replayed is none and @before_slip is none
   } else {
     identical(self, old self)
+  }
+
+  claim every id: TrenchId {
+    id == @id() or @notebook.entry(id) == (old @notebook).entry(id)
   }
 
   // It never makes a hint free, and never costs stars as one would.
@@ -384,5 +388,43 @@ pub fn App.after_playing(self, tunnel: [Direction]) -> App {
   }
 
   app.advance()
+  app
+}
+
+pub type Slip = clear | replace_trench | give_hint
+
+// Makes a slip, and takes it back. It's here for its claims, which are about the two together.
+pub fn App.after_taking_back(self, slip: Slip) -> App {
+  spec counts = match slip {
+    :clear => not @attempt.tunnel.is_empty()
+    :replace_trench => true
+    :give_hint => @hints() < @attempt.trench.limit()
+  }
+
+  // The player has just the trench, the tunnel, the paw prints, the stars and the places they had.
+  claim if counts {
+    result.level == @level and result.seed == @seed and result.attempt == @attempt
+  }
+
+  claim if counts {
+    every id: TrenchId {
+      result.notebook.entry(id).hints == @notebook.entry(id).hints
+        and result.notebook.entry(id).stars == @notebook.entry(id).stars
+    }
+  }
+
+  claim if counts { is_marked(result.notebook, @notebook, @level, @bookmark()) }
+
+  // A look at a paw print is never free, and no other slip costs stars.
+  claim if counts { result.was_hinted() == (@was_hinted() or slip is :give_hint) }
+
+  var app = self
+  match slip {
+    :clear => app.clear()
+    :replace_trench => app.replace_trench()
+    :give_hint => app.give_hint()
+  }
+
+  app.take_back()
   app
 }

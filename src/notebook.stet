@@ -14,7 +14,12 @@ pub data TrenchId { level: Level, seed: u32 }
 pub data Entry { stars: Stars = 0, hints: Size = 0, took_back_hint: Bool = false }
 
 // A paw print that was taken back has still been seen.
-pub fn Entry.was_hinted(self) -> Bool { @hints > 0 or @took_back_hint }
+pub fn Entry.was_hinted(self) -> Bool {
+  claim if @hints > 0 { result }
+  claim if @hints == 0 and not @took_back_hint { not result }
+
+  @hints > 0 or @took_back_hint
+}
 
 // The trench that the player was last in at some level, and the tunnel that they left there.
 pub data Bookmark { seed: u32, tunnel: List<Direction> }
