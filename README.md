@@ -34,17 +34,22 @@ waits, and you can only quit or suspend it. Caps Lock makes no difference to the
 | `h` | Shows one more step of the way that the mole really went, and costs stars |
 | Enter | Goes on, once the trench is solved |
 | `n` | Gives you another trench of the same level |
+| `z` | Takes back your latest `c`, `n` or `h` |
 | Tab | Opens and closes the notebook's page, where `1` to `8` go to that level |
 | `q` | Quits |
 
+`z` goes back one step only. The chance is over once you lay or lift a piece, go on with Enter, choose
+a level on the page or stop the game.
+
 ## The notebook
 A solved tunnel earns three stars if no shorter one solves the trench, or else two. It earns only one
-if you've ever taken a hint in that trench. The notebook keeps each trench's most stars and its paw
-prints, and the trench and tunnel that you left at each level.
+if you've ever taken a hint in that trench, even one that you took back. The notebook keeps each
+trench's most stars and its paw prints, and the trench and tunnel that you left at each level.
 
 Each change is on the disk before the screen shows it. If a save fails, you can play on, and the
 screen says "Not saved" until one works. The game exits with status 1, and leaves the file alone, if
 the notebook can't be read or made, is damaged, isn't a notebook or is in use by another game.
+A version from before `z` may call a notebook damaged once this one has saved it.
 
 ## What's proved
 The wall:
@@ -76,18 +81,30 @@ The game:
   level, and takes the next seed that gives a different wall.
 - The wall that's worked out for the second view is the muddled one with your tunnel undone, or in a
   replay, with the pieces so far undone. Each beat of a replay undoes one more.
-- Hints and replays change nothing else, and there are never more hints than steps.
+- A hint adds one paw print, unless all are shown, and may be taken back. Hints and replays change
+  nothing else, and there are never more paw prints than steps.
 - None of these actions panics, and nor does making a trench.
+
+Taking back:
+- Taking back a clear, a new trench or a hint gives just the trench, the tunnel and the paw prints
+  from before it, and makes that your place at its level. It ends a replay, and leaves nothing more to
+  take back. A slip that's taken back at once changes no trench's stars.
+- With nothing to take back, it changes nothing.
+- A clear with no pieces, a hint with no paw print left, a refused move, a lift with no pieces, a
+  replay and the page leave the chance as it was. Laying or lifting a piece, going on and choosing a
+  level end it, and a new game starts without one.
+- A hint that's taken back still counts as taken, and taking back anything else doesn't count as one.
 
 The notebook, while a game is running:
 - After each action, the trench that you're in has the larger of the stars that it had and those that
-  your tunnel earns. No other trench's stars change, and no trench loses a hint.
+  your tunnel earns. No other trench's stars change, and no trench loses a paw print, except the one
+  that you take back.
 - A tunnel earns three stars only if you've taken no hint there, and no shorter tunnel at all solves
   the trench. The fewest pieces that are worked out for the message are the true fewest, and are
   given exactly while your solved tunnel has more.
 - It always has your level, seed and tunnel, and no action changes your place at another level.
   Going back to a level gives the seed and tunnel that you left there, or your present seed if
-  you've never been there. Any other new trench starts with no pieces.
+  you've never been there. Enter and asking for another start a trench with no pieces.
 - Opening or closing the page ends a replay, and changes nothing else.
 
 The screen:
@@ -104,7 +121,9 @@ screen or the file. Those about a new trench assume that making it, or finding a
   compared with its small letter.
 - That the notebook opens again with all that was shown, unless the screen said "Not saved". On a
   simulated machine, games are stopped in each way, and saves meet a kill, a power cut or a failing
-  disk at each step.
+  disk at each step. That includes what `z` put back, and that a hint was taken back.
+- That a notebook from before `z` opens with all that's in it, and survives a power cut during its
+  first save.
 - That a damaged file, another kind of file and a notebook that's in use are refused, even if several
   games start at once.
 - That keys aren't kept for later while the terminal is too small, and that the game and a replay go
@@ -126,7 +145,7 @@ screen or the file. Those about a new trench assume that making it, or finding a
 | shortest.stet | The search for a shortest tunnel |
 | notebook.stet | Each trench's stars and hints, and your place at each level |
 | notebook_format.stet, notebook_file.stet | The notebook as bytes, and locking and saving its file |
-| app.stet | The state of a game: its level, replay, page and notebook |
+| app.stet | The state of a game: its level, replay, page, notebook and what `z` would put back |
 | picture.stet, view.stet, main.stet | The picture of a wall, the screen and its keys, and starting up |
 
 src/model.tests is the plain model, and src/sessions.tests runs whole games on a simulated machine.
