@@ -64,8 +64,10 @@ test "a level or a seed that's out of range is refused" {
 }
 
 // Returns what a terminal of 80 by 24 showed just before the program left its full screen.
-fn last_frame() -> tui.Frame {
-  (drawn, _) = Stdout.out.cut_bytes("\x1b[?1049l")
+fn last_frame() -> tui.Frame { frame_before_leaving(Stdout.out) }
+
+fn frame_before_leaving(output: [u8]) -> tui.Frame {
+  (drawn, _) = output.cut_bytes("\x1b[?1049l")
   var pane = tui.Pane.new(80, 24, 0)
   _ = pane.push(drawn)
   pane.frame(0)
@@ -94,6 +96,20 @@ test "q, Q and Ctrl-C work while the terminal is too small" {
   Stdin.after(1s, key)
   expect Int(main()) == status and Terminal.mode is :normal
   expect last_frame().text().contains("Make the terminal at least 80 by 18")
+}
+
+test "Ctrl-Z takes nothing back, and leaves the chance" {
+  run_as_written()
+  Env.arguments = ["--seed", "1"]
+  (keys, shown) = each(("q", "Pieces 0/4"), ("zq", "Pieces 2/4"))
+  Stdin.after(1s, "awc")
+  Stdin.after(2s, "\x1a")
+  for i, key in keys.char_list() { Stdin.after(3s + 1s * i, "{key}") }
+  expect main() == 0
+
+  // The game left its full screen once already, when it was suspended.
+  (_, some(resumed)) = Stdout.out.cut_bytes("\x1b[?1049l") else panic("it never left the screen")
+  expect frame_before_leaving(resumed).text().contains(shown)
 }
 
 // Lists the color behind each cell in a row.

@@ -378,12 +378,6 @@ test "the chance outlasts any key that does nothing" {
   expect screen_after("aw{each("c", "n")}{idle}z") == screen_after("aw")
 }
 
-test "Ctrl-Z takes nothing back, and leaves the chance" {
-  var game = Game()
-  cleared = game.press("awc")
-  expect game.press("\x1a") == cleared and game.press("z") == screen_after("aw")
-}
-
 test "with nothing to take back, z leaves a replay and a refusal alone" {
   var game = Game()
   screen = game.press(each("", "aw ", "s", "awcz ", "awcau", "awdw", "awdw\r"))
