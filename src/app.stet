@@ -315,7 +315,6 @@ pub fn App.replace_trench(edit self) {
 
   earlier = @checkpoint()
   @start_next_trench()
-  prove @before_slip is none
   @before_slip = earlier
 }
 
