@@ -315,6 +315,7 @@ pub fn App.replace_trench(edit self) {
 
   earlier = @checkpoint()
   @start_next_trench()
+  prove @before_slip is none  // So the first claim is about the game as it is on this line.
   @before_slip = earlier
 }
 
