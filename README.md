@@ -81,19 +81,19 @@ The game:
   level, and takes the next seed that gives a different wall.
 - The wall that's worked out for the second view is the muddled one with your tunnel undone, or in a
   replay, with the pieces so far undone. Each beat of a replay undoes one more.
-- A hint adds one paw print, unless all are shown, and may be taken back. Hints and replays change
-  nothing else, and there are never more paw prints than steps.
+- A hint adds one paw print, until there's one for each of the mole's steps. It leaves your tunnel and
+  the stars that you've already earned alone. A replay changes only the second view.
 - None of these actions panics, and nor does making a trench.
 
 Taking back:
-- Taking back a clear, a new trench or a hint gives just the trench, the tunnel and the paw prints
-  from before it, and makes that your place at its level. It ends a replay, and leaves nothing more to
-  take back. A slip that's taken back at once changes no trench's stars.
+- Taking back your latest clear, new trench or hint gives exactly the trench, the tunnel and the paw
+  prints that you had before it. It ends a replay, and leaves nothing more to take back.
+- Doing one of those three and taking it straight back changes no trench's stars.
 - With nothing to take back, it changes nothing.
-- A clear with no pieces, a hint with no paw print left, a refused move, a lift with no pieces, a
-  replay and the page leave the chance as it was. Laying or lifting a piece, going on and choosing a
-  level end it, and a new game starts without one.
-- A hint that's taken back still counts as taken, and taking back anything else doesn't count as one.
+- The chance to take back ends when you lay or lift a piece, go on or choose a level, and a new game
+  starts without one. It outlasts a refused move, a replay, a look at the page, and a clear, a lift or
+  a hint that has nothing to do.
+- A hint that's taken back still costs stars. Taking back a clear or a new trench costs none.
 
 The notebook, while a game is running:
 - After each action, the trench that you're in has the larger of the stars that it had and those that
@@ -102,17 +102,21 @@ The notebook, while a game is running:
 - A tunnel earns three stars only if you've taken no hint there, and no shorter tunnel at all solves
   the trench. The fewest pieces that are worked out for the message are the true fewest, and are
   given exactly while your solved tunnel has more.
-- It always has your level, seed and tunnel, and no action changes your place at another level.
-  Going back to a level gives the seed and tunnel that you left there, or your present seed if
-  you've never been there. Enter and asking for another start a trench with no pieces.
+- It keeps one seed and one tunnel for each level, and always has those that you're playing. An action
+  changes them only for the level that you end up in.
+- Choosing a level on the page gives the seed and tunnel that are kept for it, or your present seed if
+  you've never been there.
+- Going on, or asking for another trench, starts with no pieces. So going on to the next level
+  replaces any tunnel that you'd left there, and that can't be taken back.
 - Opening or closing the page ends a replay, and changes nothing else.
 
 The screen:
-- When the view is given a size that's too small for the trench, it changes nothing in the game,
-  whatever key is pressed or time has passed. That it's given the terminal's real size is only tested.
+- While the terminal is too small for the trench, nothing in the game changes, whatever you press and
+  however long you wait. Finding out the terminal's size is only tested.
 
 Apart from that, the proofs stop at the game's state, in app.stet, and say nothing of the keys, the
-screen or the file. Those about a new trench assume that making it, or finding a different one, finishes.
+screen or the file. It isn't proved that making a trench, finding a different one or searching for the
+shortest tunnel always finishes.
 
 ## What's only tested
 - That each key does its action, and that the screen shows the result: both views, each layer's ✓,
