@@ -52,3 +52,49 @@ These are as README.md or NOTES.md describes them, but could hurt a player.
 - **One more piece after a slip onto `n` ends the chance.** On level 1, seed 1, `awn`, `a` and `z`
   leave you in seed 2, and the old tunnel is gone. A quick typist will often have pressed that key
   before seeing the slip. The ticket asks for this.
+
+## 2027-01-06, a second look at the same code (4127a55)
+I found no new bug. The code hasn't changed since the review above, so its two bugs are still open.
+
+### What I tried
+I looked where that review didn't. Apart from the search's timing, this was all on the built program.
+- A kill, a disk error or a full disk at each write, sync and resize of a game's first saves, and a
+  limit on the file's size. The notebook always opened again with all that had been shown, unless the
+  screen said "Not saved".
+- Five signals, `q`, Ctrl-C, Ctrl-Z and a closed terminal, in the middle of a save on a slow disk.
+- Notebooks that grow past 4,096 and 8,192 bytes in play, and kills while saving ones that are an
+  exact number of disk blocks, as a half-saved file is.
+- A read-only notebook that's then made writable, a read-only folder, a home folder that's a link, a
+  notebook that's moved and linked to during play, and a second game on a copy that took its name.
+- The release from before `z`, built from b1ed2e1. Its notebook opens, its lock keeps this one out,
+  and 24 trenches and their paw prints are the same in both.
+- In a real shell: Ctrl-Z during a replay, and then a second game, a resize, `bg`, `fg` or `kill`.
+- Over 40 keys that should do nothing, such as function keys and Alt, 6,000 arrows sent at once, and
+  ten settings of TERM.
+- With 100,000 solved trenches, starting and each key took under 60 ms. On levels 7 and 8, seeds
+  20,000 to 99,999 each took at most 37 ms to make and search.
+
+I didn't try a real power cut or a network disk. I read the color codes, but saw no real display.
+
+### For the owner to decide
+Each of these could be what you want, but could hurt a player.
+- **On a short terminal, one digit shuts you out of the levels that fit, and the way back loses your
+  tunnel.** At 80 by 18, on level 1, seed 1, press `aw`, Tab and `8`. It asks for 80 by 24, and Tab and
+  `1` do nothing, as you asked. But after `q`, the next game opens on the same message. If the terminal
+  can't grow, only an option gets you out, and `--level 1` gives a new seed and "Pieces 0/4".
+- **Running the same command again throws away your tunnel, even unseen.** Run
+  `mole --level 8 --seed 1`, press `wwwdssdw`, and quit. Run it again at 60 by 10, where it only asks
+  for a larger terminal, and quit. With no options at 80 by 24, it's now "Pieces 0/24". NOTES.md says
+  so, but rule 6 says that nothing changes while the terminal is too small.
+- **A notebook behind a link isn't made again if it's removed.** With `a` a link to the notebook
+  `real`, run `mole --notebook a --level 1 --seed 1`, and `rm real` in another terminal. `awdw` gives
+  ★★★ and "Not saved", which stays, and the stars are lost on quitting, with a warning. The next game
+  won't start: "a can't be read: no such file or folder". NOTES.md says that a removed file is made
+  again, and has no exception for links. Refusing may be right, as when the link is to an absent disk.
+- **The release from before `z` calls a good notebook "damaged".** README.md says that it may. It took
+  only one more piece laid in this release, in a notebook with paw prints, and no `z`. A player who
+  shares a notebook between two computers could believe that, and delete it.
+- **An arrow that's split on a slow connection acts as a letter.** On level 8, seed 1, press `wwwdssd`.
+  Send Esc, and 100 ms later `[C`, which together are Right. It's taken as `C`, and clears the tunnel.
+  `z` brings that back, unless another piece is laid first. In the same way, Up goes left and Left goes
+  right. A gap of 40 ms does no harm.
