@@ -1,8 +1,8 @@
 // Whole games, each a process with a terminal of its own, on one simulated machine.
 import extra/tui
 import server/scenarios {
-  HostProcess, becomes_true, main_host, power_loss, read_file, run_command, start_command, wait,
-  write_file,
+  HostProcess, becomes_true, main_host, power_loss, read_file, read_file_bytes, run_command,
+  start_command, wait, write_file,
 }
 import ./first_release { first_release_file }
 import ./main
@@ -241,5 +241,50 @@ test "whatever fails, all that was shown opens again, unless it said Not saved" 
     next = start_game()
     expect pieces_shown(next) >= promised
     expect screen(next).contains("★★★") == (pieces_shown(next) == 4)
+  })
+}
+
+// Another notebook, in which level 8 has three stars.
+fn backup() -> List<u8> {
+  game = start_command("--notebook backup --level 8 --seed 1", has_terminal: true)
+  press(game, "", "Pieces")
+  press(game, "wwwdssdwwasawdwdsddw", "★★★")
+  quit(game)
+  read_file_bytes("backup") else panic("the game made it")
+}
+
+// Like cp, `write_file` writes into the file that's there.
+test "what's copied over the notebook is left alone, and the game says so" with scenarios {
+  text: Str? = each(none, "hello", "")
+  scenarios.run(main.main, autostart: false, () => {
+    copied = if text is some(written) { copy written.bytes } else { backup() }
+    game = start_game("--level 1 --seed 1")
+    write_file("book", copied)
+    press(game, "a", "Pieces 1/4")
+    expect screen(game).contains("Not saved")
+    quit(game)
+    expect game.stderr().contains("weren't saved") and read_file_bytes("book") == copied
+    if text is none {
+      press(start_game(), "\t", "Level 8       1 solved        3 stars")
+    }
+  })
+}
+
+test "saving goes on once the last saved notebook is copied back" with scenarios {
+  scenarios.run(main.main, autostart: false, () => {
+    game = start_game("--level 1 --seed 1")
+    press(game, "aw", "Pieces 2/4")
+    kept = read_file_bytes("book") else panic("the game made it")
+    write_file("book", "hello")
+    press(game, "d", "Pieces 3/4")
+    expect screen(game).contains("Not saved")
+
+    write_file("book", kept)
+    expect becomes_true(2s, () => not screen(game).contains("Not saved"))
+    press(game, "w", "Solved!")
+    quit(game)
+    next = start_game()
+    press(next, "", "★★★  Level 1 of 8, seed 1\n")
+    press(next, "", "Solved!")
   })
 }
