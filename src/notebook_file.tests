@@ -14,6 +14,14 @@ fn with_solved(trenches: Int) -> Notebook {
 
 fn open(path: Path = "book") -> NotebookFile { NotebookFile.open(path, Notebook.new()) }
 
+// Writes into the file that's there, as cp does. `io.save` moves another onto its name, as mv does.
+fn copy_in(contents: [u8]) {
+  file = io.open_to_write("book")
+  file.resize(0)
+  file.write_at(0, contents)
+  file.sync()
+}
+
 test "a missing file is a new notebook, and what's saved there opens again" {
   var file = open()
   expect file.saved == Notebook.new()
@@ -169,4 +177,78 @@ test "a power cut at any point of the first save over the first release's file l
   Disk.restart(each(0..10))
   reopened = open()
   expect reopened.saved == with_solved(2) or (not is_saved and reopened.saved == before)
+}
+
+// So few that a notebook is often one that the game has saved, or has wanted to.
+type Trenches = Int where 0 <= it <= 3
+
+// What another program may put in the file. The last four are made from the last saved notebook.
+type Contents =
+  | notebook(Trenches)
+  | other(List<u8>)
+  | last_saved
+  | byte_changed(u8)
+  | resized(u8)
+  | padded_to_two_halves
+
+fn Contents.bytes(self, last_saved: [u8]) -> List<u8> {
+  var bytes = copy last_saved
+  match self {
+    :notebook(trenches) => bytes = encode(with_solved(trenches))
+    :other(other) => bytes = other
+    :last_saved => {}
+    :byte_changed(at) => bytes[Int(at) % last_saved.size] +%= 1
+    :resized(size) => bytes = List.filled_by(Int(size), at => last_saved.get(at) else 0)
+    :padded_to_two_halves => bytes.grow_to(8192, 'x')
+  }
+
+  bytes
+}
+
+type Change = Int where 0 <= it < 7
+
+type Step =
+  | save(Trenches)
+  | save_failing_at(Change)
+  | copy_in(Contents)
+  | move_in(Contents)
+  | remove
+
+type Steps = List<Step> where it.size <= 20
+
+test "a save never writes over what another program put there, and otherwise works" (steps: Steps) {
+  run_as_written()
+  var file = open(), last_saved = Notebook.new()
+  var foreign: List<u8>? = none
+  for i, step in steps {
+    match step {
+      :save(trenches) => {
+        notebook = with_solved(trenches)
+        is_saved = file.save(notebook)
+        if notebook != last_saved { expect is_saved == (foreign is none) }
+        if is_saved and notebook != last_saved { expect io.read("book") == encode(notebook) }
+        if is_saved { last_saved = notebook }
+      }
+      :save_failing_at(change) => {
+        Fs.failing_changes = [change]
+        notebook = with_solved(10 + i)
+        if file.save(notebook) { last_saved = notebook }
+        Fs.failing_changes = []
+      }
+      :copy_in(contents) | :move_in(contents) => {
+        bytes = contents.bytes(encode(last_saved))
+        if step is :copy_in(_) { copy_in(bytes) } else { io.save("book", bytes) }
+        foreign = if bytes == encode(last_saved) { none } else { bytes }
+      }
+      :remove => {
+        io.remove("book")
+        foreign = none
+      }
+    }
+
+    if foreign is some(bytes) { expect io.read("book") == bytes }
+  }
+
+  expect file.save(with_solved(5)) == (foreign is none)
+  expect io.read("book") == (foreign else encode(with_solved(5)))
 }
