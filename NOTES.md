@@ -23,6 +23,8 @@
     it said "Not saved".
 11. `z` gives back exactly the trench and the tunnel that `c` or `n` took away.
 12. With nothing to take back, `z` changes nothing.
+13. The game never writes over what something else has put in my notebook's file, within the limit
+    that README.md gives.
 
 ## Other rules
 - The mole's own square is always empty. It began in a hollow in the top layer, and it's asleep in
@@ -73,5 +75,7 @@
 - A notebook that I may read but not write opens, and says "Not saved" once it has changed.
 - "Not saved" shows on every screen, and the save is tried again at each key, each second and on
   leaving. If that last try fails too, standard error says so, and the exit status is as usual.
-- If the file is removed during a game, the next save makes it again. If a file with anything
-  but the last saved notebook takes its name, that's left alone, and the screen says "Not saved".
+- If the file is removed during a game, the next save makes it again. Behind a link it isn't made
+  again, and the game says "Not saved".
+- The last saved notebook counts as back whether it's moved or copied there, and whichever release
+  wrote it. A copy that was taken halfway through a save doesn't count.

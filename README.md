@@ -51,6 +51,14 @@ screen says "Not saved" until one works. The game exits with status 1, and leave
 the notebook can't be read or made, is damaged, isn't a notebook or is in use by another game.
 A version from before `z` may call a notebook damaged once this one has saved it.
 
+If something else changes the file during a game, by copying or moving another over it or even by
+emptying it, the game leaves it alone. The screen says "Not saved" from your next change, and saving
+goes on once the last saved notebook is back.
+
+The limit is that the game looks at the file just before each save, so a copy made in the very instant
+of a save can still be written over. And after a save that failed partway, the game takes the file for
+its own as long as it opens as the notebook from before that save, or as the one that it was writing.
+
 ## What's proved
 The wall:
 - A step goes to the neighboring square in its direction, if that's inside the wall and holds a
@@ -128,6 +136,8 @@ shortest tunnel always finishes.
   disk at each step. That includes what `z` put back, and that a hint was taken back.
 - That a notebook from before `z` opens with all that's in it, and survives a power cut during its
   first save.
+- That what another program puts in the file is left alone, in generated mixes of saves, failed saves,
+  copies, moves and removals.
 - That a damaged file, another kind of file and a notebook that's in use are refused, even if several
   games start at once.
 - That keys aren't kept for later while the terminal is too small, and that the game and a replay go

@@ -2,6 +2,8 @@
 //
 // A game locks the file itself, so that another is kept out whatever name or link it comes by. A
 // file that was renamed into its place wouldn't have that lock, so saves write in place.
+// Other programs ignore the lock, so each save first looks at what the file holds.
+import crc
 import io
 import system
 import ./notebook { Notebook }
@@ -18,6 +20,9 @@ pub type NotebookFile {
   saved_bytes: List<u8>,
   // True if the last save, in this game or an earlier one, failed or was cut short.
   is_unfinished: Bool,
+  // The checksum of each copy that a save may have left in the file, since the last one that
+  // finished.
+  leftovers: Set<u32> = Set(),
 }
 
 pub type OpenError =
@@ -63,7 +68,21 @@ fn open_read_only(path: Path) -> io.File {
 
 fn lock_and_read(path: Path, take file: io.File) -> NotebookFile {
   file.lock(wait: 0s)
+  (saved_bytes, is_unfinished) = read_whole_copy(file)
+  var opened = NotebookFile {
+    path,
+    locked: file,
+    saved: decode(saved_bytes),
+    saved_bytes,
+    is_unfinished,
+  }
 
+  if is_unfinished { opened.leftovers.add(checksum(saved_bytes)) }
+  opened
+}
+
+// Returns the copy that the file opens as, and whether the file has anything else.
+fn read_whole_copy(file: io.File) -> (List<u8>, Bool) {
   // Some other file may be too large to read.
   if not copy_offsets(file.size())
       .any(at => file.read_exact(at, signature.size) == signature.bytes) {
@@ -71,9 +90,8 @@ fn lock_and_read(path: Path, take file: io.File) -> NotebookFile {
   }
 
   contents = file.read_all()
-  saved_bytes = whole_copy(contents)
-  is_unfinished = contents.size != saved_bytes.size
-  NotebookFile { path, locked: file, saved: decode(saved_bytes), saved_bytes, is_unfinished }
+  whole = whole_copy(contents)
+  (whole, contents.size != whole.size)
 }
 
 // Returns true if the file now has this notebook, and would keep it through a power cut.
@@ -88,24 +106,44 @@ pub fn NotebookFile.save(edit self, notebook: Notebook) -> Bool {
   }
 
   (@saved, @saved_bytes, @is_unfinished) = (notebook, encoded, false)
+  @leftovers.clear()
   true
 }
 
 fn NotebookFile.write(edit self, encoded: [u8]) {
-  // If the file has been removed, it's made again. One that has taken its name is used only if it
-  // has the same notebook.
-  if not (io.stat(@path) is some(named) and named.is_same_file(@locked.stat())) {
-    other = NotebookFile.open(@path, if_missing: @saved)
-    if other.saved != @saved { fail @locked.error(:changed) }
-    @saved_bytes = other.saved_bytes
-    @locked = take other.locked
-  }
+  before = @reclaim()
 
   // A handle is no use once a sync has failed, so each save has its own.
   file = io.open_to_write(@path, create: false)
   if not file.stat().is_same_file(@locked.stat()) { fail file.error(:changed) }
-  overwrite(file, @saved_bytes, encoded)
+  overwrite(file, before, encoded) catch e {
+    @leftovers.extend([checksum(before), checksum(encoded)])
+    fail e
+  }
 }
+
+// Makes sure that the name leads to a file that this game has locked and may write over, and
+// returns the copy in it. A file that has been removed is made again.
+fn NotebookFile.reclaim(edit self) -> List<u8> {
+  if io.stat(@path) is some(named) and named.is_same_file(@locked.stat()) {
+    return @own_copy_in(@locked)
+  }
+
+  other = NotebookFile.open(@path, if_missing: @saved)
+  found = @own_copy_in(other.locked)
+  @locked = take other.locked
+  found
+}
+
+// Fails unless the file holds just the last saved notebook, or what an unfinished save has left.
+fn NotebookFile.own_copy_in(self, file: io.File) -> List<u8> {
+  (found, has_more) = read_whole_copy(file)
+  is_last_saved = not has_more and (found == @saved_bytes or decode(found) == @saved)
+  if not (is_last_saved or @leftovers.has(checksum(found))) { fail file.error(:changed) }
+  found
+}
+
+fn checksum(bytes: [u8]) -> u32 { crc.crc32(0, bytes) }
 
 // Wherever this stops, the file has a whole copy of the old contents or of the new.
 fn overwrite(file: io.File, before: [u8], after: [u8]) {

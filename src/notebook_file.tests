@@ -138,6 +138,20 @@ test "after a save fails at any point, a power cut during the next loses nothing
   expect allowed.any(trenches => reopened.saved == with_solved(trenches))
 }
 
+test "what two failed saves have left is told from another program's copy" {
+  var file = NotebookFile.open("book", with_solved(1))
+  for trenches in [2, 3] {
+    Fs.failing_changes = [each(0..7)]
+    expect not file.save(with_solved(trenches))
+  }
+
+  if each(false, true) { Fs.drop_cache() }
+  is_copied_over = each(false, true)
+  if is_copied_over { copy_in(encode(with_solved(9))) }
+  expect file.save(with_solved(4)) == not is_copied_over
+  expect io.read("book") == encode(with_solved(if is_copied_over { 9 } else { 4 }))
+}
+
 test "a game finishes a save that was cut short, even if nothing has changed" {
   var file = open()
   Fs.failing_changes = [each(0..7)]
@@ -159,6 +173,13 @@ test "the first release's file isn't written until its notebook has changed" {
   expect file.save(decode(first_release_file())) and io.read("book") == first_release_file()
 }
 
+test "the last saved notebook may be copied back in the first release's layout" {
+  var file = open()
+  expect file.save(decode(first_release_file()))
+  copy_in(first_release_file())
+  expect file.save(with_solved(1)) and io.read("book") == encode(with_solved(1))
+}
+
 test "a power cut at any point of the first save over the first release's file loses nothing" {
   io.save("book", first_release_file())
   var file = open()
@@ -167,7 +188,11 @@ test "a power cut at any point of the first save over the first release's file l
   // A backup of it may have been put back, after a save in today's layout.
   if each(false, true) {
     expect file.save(with_solved(1)) and file.save(before)
-    io.save("book", first_release_file())
+    if each(false, true) {
+      io.save("book", first_release_file())
+    } else {
+      copy_in(first_release_file())
+    }
   }
 
   Fs.garbles_torn_writes = each(false, true)
@@ -205,7 +230,8 @@ fn Contents.bytes(self, last_saved: [u8]) -> List<u8> {
   bytes
 }
 
-type Change = Int where 0 <= it < 7
+// A save makes up to ten changes to the disk.
+type Change = Int where 0 <= it < 10
 
 type Step =
   | save(Trenches)
@@ -218,7 +244,7 @@ type Steps = List<Step> where it.size <= 20
 
 test "a save never writes over what another program put there, and otherwise works" (steps: Steps) {
   run_as_written()
-  var file = open(), last_saved = Notebook.new()
+  var file = open(), last_saved = Notebook.new(), has_failed_partway = false
   var foreign: List<u8>? = none
   for i, step in steps {
     match step {
@@ -227,15 +253,19 @@ test "a save never writes over what another program put there, and otherwise wor
         is_saved = file.save(notebook)
         if notebook != last_saved { expect is_saved == (foreign is none) }
         if is_saved and notebook != last_saved { expect io.read("book") == encode(notebook) }
-        if is_saved { last_saved = notebook }
+        if is_saved { (last_saved, has_failed_partway) = (notebook, false) }
       }
       :save_failing_at(change) => {
         Fs.failing_changes = [change]
         notebook = with_solved(10 + i)
-        if file.save(notebook) { last_saved = notebook }
+        is_saved = file.save(notebook)
+        if is_saved { last_saved = notebook }
+        if foreign is none { has_failed_partway = not is_saved }
         Fs.failing_changes = []
       }
       :copy_in(contents) | :move_in(contents) => {
+        // This is past the limit that README.md gives, and the next test has it.
+        if has_failed_partway and contents is :padded_to_two_halves { continue }
         bytes = contents.bytes(encode(last_saved))
         if step is :copy_in(_) { copy_in(bytes) } else { io.save("book", bytes) }
         foreign = if bytes == encode(last_saved) { none } else { bytes }
@@ -251,4 +281,12 @@ test "a save never writes over what another program put there, and otherwise wor
 
   expect file.save(with_solved(5)) == (foreign is none)
   expect io.read("book") == (foreign else encode(with_solved(5)))
+}
+
+test "after a save fails partway, a file that opens as the last saved notebook counts as its work" {
+  var file = open()
+  Fs.failing_changes = [each(0..7)]
+  expect not file.save(with_solved(1))
+  copy_in(Contents.padded_to_two_halves.bytes(encode(Notebook.new())))
+  expect file.save(with_solved(1)) and io.read("book") == encode(with_solved(1))
 }
