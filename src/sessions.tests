@@ -1,8 +1,8 @@
 // Whole games, each a process with a terminal of its own, on one simulated machine.
 import extra/tui
 import server/scenarios {
-  HostProcess, becomes_true, main_host, power_loss, read_file, read_file_bytes, run_command,
-  start_command, wait, write_file,
+  HostProcess, becomes_true, main_host, power_loss, read_file, read_file_bytes, remove_file,
+  run_command, start_command, wait, write_file,
 }
 import ./first_release { first_release_file }
 import ./main
@@ -283,6 +283,20 @@ test "saving goes on once the last saved notebook is copied back" with scenarios
     expect becomes_true(2s, () => not screen(game).contains("Not saved"))
     press(game, "w", "Solved!")
     quit(game)
+    next = start_game()
+    press(next, "", "★★★  Level 1 of 8, seed 1\n")
+    press(next, "", "Solved!")
+  })
+}
+
+test "quitting makes a removed notebook again, with its stars" with scenarios {
+  scenarios.run(main.main, autostart: false, () => {
+    game = start_game("--level 1 --seed 1")
+    press(game, "awdw", "★★★")
+    remove_file("book")
+    quit(game)
+    expect game.stderr() == "" and read_file_bytes("book") is not none
+
     next = start_game()
     press(next, "", "★★★  Level 1 of 8, seed 1\n")
     press(next, "", "Solved!")
