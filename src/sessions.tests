@@ -47,13 +47,15 @@ test "paw prints are still there in the next game, and still cost stars" with sc
   })
 }
 
-type Stop = quit | ctrl_c | closed_terminal | term | kill | power_cut
+type Stop = quit | ctrl_c | closed_terminal | end_of_input | int | term | kill | power_cut
 
 fn stop(game: HostProcess, how: Stop) {
   match how {
     :quit => game.type_text("q")
     :ctrl_c => game.type_text("\x03")
     :closed_terminal => game.signal(:hup)
+    :end_of_input => game.close_input()
+    :int => game.signal(:int)
     :term => game.signal(:term)
     :kill => game.signal(:kill)
     :power_cut => power_loss()
@@ -300,5 +302,51 @@ test "quitting makes a removed notebook again, with its stars" with scenarios {
     next = start_game()
     press(next, "", "★★★  Level 1 of 8, seed 1\n")
     press(next, "", "Solved!")
+  })
+}
+
+type Meddling = nothing | remove | move_same | move_backup | copy_backup | copy_hello | empty
+
+// Returns what's now in the notebook's place, if that's something other than the notebook.
+fn meddle(how: Meddling) -> List<u8>? {
+  same = read_file_bytes("book") else panic("the game made it")
+  foreign: List<u8>? = match how {
+    :nothing | :remove | :move_same => none
+    :move_backup | :copy_backup => backup()
+    :copy_hello => copy "hello".bytes
+    :empty => List<u8>()
+  }
+
+  if how is :remove | :move_same | :move_backup { remove_file("book") }
+  if how is :move_same { write_file("book", same) }
+  if foreign is some(contents) { write_file("book", contents) }
+  foreign
+}
+
+test "a game that finishes leaves its stars in the file, or says that it couldn't" with scenarios {
+  // As in a shell, a game that's ended by a signal has 128 plus the signal's number.
+  (how, status) = each(
+    (Stop.quit, 0),
+    (Stop.ctrl_c, 130),
+    (Stop.end_of_input, 130),
+    (Stop.closed_terminal, 129),
+    (Stop.int, 130),
+    (Stop.term, 143),
+  )
+
+  meddling = each(Meddling.all)
+  scenarios.run(main.main, autostart: false, () => {
+    game = start_game("--level 1 --seed 1")
+    press(game, "awdw", "★★★")
+    foreign = meddle(meddling)
+    stop(game, how)
+    expect game.exit_code() == status
+    if foreign is some(contents) {
+      expect game.stderr() == "mole: the notebook wasn't saved\n"
+      expect read_file_bytes("book") == contents
+    } else {
+      expect game.stderr() == ""
+      press(start_game(), "", "★★★  Level 1 of 8, seed 1\n")
+    }
   })
 }
