@@ -20,7 +20,8 @@
 9. A trench has exactly the most stars that I've earned there. None is ever lost, and three always
    means a shortest tunnel, found before any hint there.
 10. However the game is stopped, my notebook opens again with all that the screen had shown, unless
-    it said "Not saved".
+    the screen or standard error said that it wasn't saved. A game that's killed can't notice what
+    something else has done to the file since its last save.
 11. `z` gives back exactly the trench and the tunnel that `c` or `n` took away.
 12. With nothing to take back, `z` changes nothing.
 13. The game never writes over what something else has put in my notebook's file, within the limit
@@ -75,7 +76,7 @@
 - A notebook that I may read but not write opens, and says "Not saved" once it has changed.
 - "Not saved" shows on every screen, and the save is tried again at each key, each second and on
   leaving. If that last try fails too, standard error says so, and the exit status is as usual.
-- If the file is removed during a game, the next save makes it again. Behind a link it isn't made
-  again, and the game says "Not saved".
+- If the file is removed during a game, the next save makes it again, and so does leaving. Behind a
+  link it isn't made again, and the game says "Not saved".
 - The last saved notebook counts as back whether it's moved or copied there, and whichever release
   wrote it. A copy that was taken halfway through a save doesn't count.

@@ -59,6 +59,11 @@ The limit is that the game looks at the file just before each save, so a copy ma
 of a save can still be written over. And after a save that failed partway, the game takes the file for
 its own as long as it opens as the notebook from before that save, or as the one that it was writing.
 
+On leaving, by `q`, Ctrl-C, a closed terminal or a signal such as SIGTERM, the game looks at the file
+once more, even if you've changed nothing. It makes a removed file again, unless that was behind a link.
+If the file still doesn't have your notebook, standard error says that it wasn't saved, and the exit
+status is as usual. A kill (SIGKILL) or a power cut can't do any of that.
+
 ## What's proved
 The wall:
 - A step goes to the neighboring square in its direction, if that's inside the wall and holds a
@@ -137,7 +142,8 @@ shortest tunnel always finishes.
 - That a notebook from before `z` opens with all that's in it, and survives a power cut during its
   first save.
 - That what another program puts in the file is left alone, in generated mixes of saves, failed saves,
-  copies, moves and removals.
+  copies, moves and removals. That each way of leaving makes a removed file again, or warns of a
+  changed one.
 - That a damaged file, another kind of file and a notebook that's in use are refused, even if several
   games start at once.
 - That keys aren't kept for later while the terminal is too small, and that the game and a replay go

@@ -46,6 +46,12 @@ fn save(notebook: Notebook) -> Bool {
   is_saved
 }
 
+// Returns false if the next game won't find this notebook.
+fn finish(notebook: Notebook) -> Bool {
+  file = Desk.lend() else return false
+  file.finish(notebook)
+}
+
 // Takes over the terminal, runs the view until it ends, and then puts the terminal back.
 fn run_on_screen(edit app: App) -> ui.Ending {
   (ending, received) = terminal.full_screen(time_to_stop, screen => with ScreenIo = screen.io() {
@@ -58,9 +64,7 @@ fn run_on_screen(edit app: App) -> ui.Ending {
     })
   })
 
-  if not save(app.notebook) {
-    Log.line("mole: the latest changes to the notebook weren't saved")
-  }
+  if not finish(app.notebook) { Log.line("mole: the notebook wasn't saved") }
 
   // If a signal stopped the program, it exits by that signal once main has returned.
   if received is some(signal) { Signals.exit_with_signal(signal) }

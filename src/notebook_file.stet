@@ -94,7 +94,8 @@ fn read_whole_copy(file: io.File) -> (List<u8>, Bool) {
   (whole, contents.size != whole.size)
 }
 
-// Returns true if the file now has this notebook, and would keep it through a power cut.
+// Returns true if this notebook has been saved, and would last through a power cut. If it was saved
+// already, this doesn't look at the file.
 pub fn NotebookFile.save(edit self, notebook: Notebook) -> Bool {
   claim if result { @saved == notebook }
 
@@ -107,6 +108,13 @@ pub fn NotebookFile.save(edit self, notebook: Notebook) -> Bool {
 
   (@saved, @saved_bytes, @is_unfinished) = (notebook, encoded, false)
   @leftovers.clear()
+  true
+}
+
+// The last save of a game. Returns true only if the file still has this notebook, changed or not.
+pub fn NotebookFile.finish(take self, notebook: Notebook) -> Bool {
+  if not @save(notebook) { return false }
+  _ = @reclaim() catch _ { return false }
   true
 }
 

@@ -93,6 +93,21 @@ test "a file that's removed, or replaced by a copy, is saved and in use again" {
   expect refusal("book") == :in_use
 }
 
+test "a removed file that was behind a link isn't made again" {
+  io.save("book", encode(with_solved(1)))
+  file_details.make_symlink("book", "link")
+  var file = open("link")
+  io.remove("book")
+  if each(false, true) { expect not file.save(with_solved(2)) }
+  expect not file.finish(with_solved(1)) and not io.exists("book")
+}
+
+test "finishing writes nothing to a file that has the notebook, so it may be read-only" {
+  Fs.files["book"] = first_release_file()
+  file_details.chmod("book", each(0o444, 0o644))
+  expect open().finish(decode(first_release_file())) and io.read("book") == first_release_file()
+}
+
 test "a different file that takes the name is left alone" {
   var file = open()
   other = each(copy "hello".bytes, encode(with_solved(5)))

@@ -214,7 +214,7 @@ test "leaving tries a failed save once more, and says if that fails too" with sc
     press(game, "a", "Not saved")
     if is_mended { main_host().set_disk_fault(:ok) }
     stop(game, :ctrl_c)
-    expect game.stderr().contains("weren't saved") == not is_mended
+    expect game.stderr().contains("notebook wasn't saved") == not is_mended
 
     main_host().set_disk_fault(:ok)
     press(start_game(), "", if is_mended { "Pieces 1/4" } else { "Pieces 0/4" })
@@ -265,7 +265,7 @@ test "what's copied over the notebook is left alone, and the game says so" with 
     press(game, "a", "Pieces 1/4")
     expect screen(game).contains("Not saved")
     quit(game)
-    expect game.stderr().contains("weren't saved") and read_file_bytes("book") == copied
+    expect game.stderr().contains("notebook wasn't saved") and read_file_bytes("book") == copied
     if text is none {
       press(start_game(), "\t", "Level 8       1 solved        3 stars")
     }
