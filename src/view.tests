@@ -526,11 +526,24 @@ test "off the page digits do nothing, and on it 0 and 9 don't" {
   expect screen_after("aw\t{each(0, 9)}") == screen_after("aw\t")
 }
 
-test "Enter starts the next level afresh, in place of the trench that was left there" {
+test "Enter keeps the tunnel that was left in the trench that it leads to, solved or not" {
+  var game = Game(2)
+  back = game.press("dss\t1awdw\r")
+  expect back.contains("Level 2 of 8, seed 1\n") and back.contains("Pieces 3/7    → ↓ ↓ ·")
+  expect game.press("z") == back
+  solved = game.press("aaww")
+  expect solved.contains("★★★") and solved.contains("Solved!") and solved.contains("Pieces 7/7")
+  expect game.press("\t1\r") == solved
+}
+
+test "Enter starts any other trench afresh, in place of the one that was left at its level" {
   var game = Game()
-  expect game.press("awdw\rhdss\t1\r") == screen_after("awdw\rh")
-  expect game.press("n\t1\r") == screen_after("awdw\rh")
+  expect game.press("awdw\rhnw\t1\r") == screen_after("awdw\rh")
   expect level_lines(game.press("\t"))[1] == "> Level 2 0 solved 0 stars seed 1"
+
+  var other = Game(2)
+  fresh = other.press("dss\t1nsdww\r")
+  expect fresh.contains("Level 2 of 8, seed 2\n") and fresh.contains("Pieces 0/7")
 }
 
 test "a longer tunnel that's come back to still gives the fewest pieces" {
