@@ -41,6 +41,16 @@ pub type App {
   // The notebook always has the player's place, and going elsewhere leaves it there.
   claim @notebook.present_level == @level and @notebook.bookmarks.get(@level) == @bookmark()
   claim every method { is_marked(@notebook, old @notebook, @level, @bookmark()) }
+  // No way of arriving at a level loses the tunnel that was left in that very trench.
+  claim every method {
+    @level == old @level or has_tunnel_as_left(self, old @notebook)
+  }
+
+// If this is the trench that the player was last in at its level, it has the tunnel that they left.
+spec fn has_tunnel_as_left(app: App, before: Notebook) -> Bool {
+  left = before.bookmarks.get(app.level) else return true
+  left.seed != app.seed or app.attempt.tunnel == left.tunnel
+}
 
 // What the tunnel is worth as it stands.
 spec fn stars_earned(app: App) -> Int {

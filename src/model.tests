@@ -164,7 +164,13 @@ pub fn Model.press(edit self, key: u8) {
     'z' => @take_back()
     '\r' if @is_solved_by(@tunnel) => {
       @earlier = none
-      if @level < 8 { @deal(@level + 1, @seed) } else { @deal_another() }
+      if @level == 8 {
+        @deal_another()
+      } else if @last_seed(@level + 1) == @seed {
+        @go_to(@level + 1)
+      } else {
+        @deal(@level + 1, @seed)
+      }
     }
     else => {}
   }
