@@ -26,6 +26,8 @@
 12. With nothing to take back, `z` changes nothing.
 13. The game never writes over what something else has put in my notebook's file, within the limit
     that README.md gives.
+14. Coming back to the trench that I was last in at a level, by Enter or the page, gives my tunnel as
+    I left it, solved or not.
 
 ## Other rules
 - The mole's own square is always empty. It began in a hollow in the top layer, and it's asleep in
@@ -65,9 +67,9 @@
   needs the same terminal as the trench that I'm in.
 - A digit goes to the trench that I was last in at that level, with my tunnel, or to my present seed
   if I've never been there.
-- A trench that Enter, `n`, `--level` or `--seed` chooses starts with no pieces, and takes the place
-  of the one that I was last in at its level, even if the terminal is too small to show it yet. A
-  game that can't use the terminal at all changes nobody's place.
+- Apart from rule 14, a trench that Enter, `n`, `--level` or `--seed` chooses starts with no pieces.
+  It takes the place of the one that I was last in at its level, even if the terminal is too small to
+  show it yet. A game that can't use the terminal at all changes nobody's place.
 - With neither `--level` nor `--seed`, the game opens where I last was. A replay, an open page and a
   refused move aren't kept.
 - The game doesn't start, and leaves the file alone, if the notebook can't be read or made, is

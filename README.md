@@ -119,8 +119,9 @@ The notebook, while a game is running:
   changes them only for the level that you end up in.
 - Choosing a level on the page gives the seed and tunnel that are kept for it, or your present seed if
   you've never been there.
-- Going on, or asking for another trench, starts with no pieces. So going on to the next level
-  replaces any tunnel that you'd left there, and that can't be taken back.
+- Going on to the trench that's kept for the next level gives the tunnel that's kept for it. Going on
+  to any other, or asking for another, starts with no pieces. So going on with a different seed
+  replaces any tunnel that you'd left at the next level, and that can't be taken back.
 - Opening or closing the page ends a replay, and changes nothing else.
 
 The screen:

@@ -122,6 +122,22 @@ pub fn App.resume(level: Level, first_seed: u32, take notebook: Notebook) -> App
   app
 }
 
+// Goes to this trench. It has the tunnel that the player left if it's the one that they were last
+// in at its level, and otherwise no pieces.
+pub fn App.visit(level: Level, seed: u32, take notebook: Notebook) -> App {
+  claim never panics
+  claim result.level == level and result.seed == seed
+  claim result.outcome is none and result.replayed is none and not result.is_page_open
+  claim result.before_slip is none
+  claim has_tunnel_as_left(result, old notebook)
+  claim (old notebook).bookmarks.get(level)?.seed == seed or result.attempt.tunnel.is_empty()
+  claim is_marked(result.notebook, old notebook, level, result.bookmark())
+  claim keeps_score(result, old notebook) and has_same_hints(result.notebook, old notebook)
+
+  if notebook.bookmarks.get(level)?.seed == seed { return App.resume(level, seed, notebook) }
+  App.new(level, seed, notebook)
+}
+
 fn App.bookmark(self) -> Bookmark { Bookmark { seed: @seed, tunnel: @attempt.tunnel } }
 
 fn App.checkpoint(self) -> Checkpoint {
@@ -363,7 +379,7 @@ pub fn App.advance(edit self) {
   claim if not restores_layers((old @attempt).trench, (old @attempt).tunnel) {
     self == old self
   } else if old @level < last_level {
-    self == App.new(old @level + 1, old @seed, old @notebook)
+    self == App.visit(old @level + 1, old @seed, old @notebook)
   } else {
     is_next_trench(self, old self)
   }
@@ -372,7 +388,7 @@ pub fn App.advance(edit self) {
   if @level == last_level {
     @start_next_trench()
   } else {
-    self = App.new(@level + 1, @seed, @notebook)
+    self = App.visit(@level + 1, @seed, @notebook)
   }
 }
 
