@@ -350,3 +350,41 @@ test "a game that finishes leaves its stars in the file, or says that it couldn'
     }
   })
 }
+
+fn launch_at(columns: Int, rows: Int, options: Str) -> HostProcess {
+  game = launch(options)
+  game.resize(columns, rows)
+  game
+}
+
+test "options keep the tunnel in the trench that they name, and no other" with scenarios {
+  scenarios.run(main.main, autostart: false, () => {
+    first = start_game("--level 8 --seed 1")
+    press(first, "wwwdssdw", "Pieces 8/24")
+    quit(first)
+    for (columns, rows, options, shown) in [
+      (80, 24, "--level 8 --seed 1", "Pieces 8/24   ↑ ↑ ↑ → ↓ ↓ → ↑ ·"),
+      (60, 10, "--level 8 --seed 1", "Make the terminal"),
+      (80, 24, "", "Pieces 8/24"),
+      (80, 24, "--level 8 --seed 2", "Pieces 0/24"),
+      (80, 24, "--level 8 --seed 1", "Pieces 0/24"),
+    ] {
+      game = launch_at(columns, rows, options)
+      press(game, "", shown)
+      quit(game)
+    }
+  })
+}
+
+test "--level or --seed alone leads back from a level that's too deep to show" with scenarios {
+  options = each("--level 1", "--seed 1")
+  scenarios.run(main.main, autostart: false, () => {
+    first = launch_at(80, 18, "--level 1 --seed 1")
+    press(first, "aw\t8", "Make the terminal at least 80 by 24")
+    quit(first)
+
+    second = launch_at(80, 18, options)
+    press(second, "", "Level 1 of 8, seed 1\n")
+    press(second, "", "Pieces 2/4    ← ↑ ·")
+  })
+}
