@@ -47,7 +47,7 @@ pub type App {
   }
 
 // If this is the trench that the player was last in at its level, it has the tunnel that they left.
-spec fn has_tunnel_as_left(app: App, before: Notebook) -> Bool {
+pub spec fn has_tunnel_as_left(app: App, before: Notebook) -> Bool {
   left = before.bookmarks.get(app.level) else return true
   left.seed != app.seed or app.attempt.tunnel == left.tunnel
 }
