@@ -26,8 +26,8 @@
 12. With nothing to take back, `z` changes nothing.
 13. The game never writes over what something else has put in my notebook's file, within the limit
     that README.md gives.
-14. Coming back to the trench that I was last in at a level, by Enter or the page, gives my tunnel as
-    I left it, solved or not.
+14. Coming back to the trench that I was last in at a level, by Enter, an option or the page, gives my
+    tunnel as I left it, solved or not.
 
 ## Other rules
 - The mole's own square is always empty. It began in a hollow in the top layer, and it's asleep in

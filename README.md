@@ -22,8 +22,13 @@ waits, and you can only quit or suspend it. Caps Lock makes no difference to the
 
     stet build -o tmp/mole
     tmp/mole                       # Goes on from where you last were.
+    tmp/mole --level 8             # Goes on from where you last were at that level.
     tmp/mole --level 8 --seed 5    # A level and a seed always give the same trench.
     tmp/mole --notebook FILE       # Keeps the notebook there, and not in ~/.mole-notebook.
+
+`--level` alone picks a random trench only at a level that you've never been in, and `--seed` alone
+means level 1. If the options or Enter lead to the trench that you were last in at its level, your tunnel
+is as you left it. Any other starts with no pieces, and becomes your place at its level.
 
 | Key | What it does |
 |-|-|
@@ -122,6 +127,9 @@ The notebook, while a game is running:
 - Going on to the trench that's kept for the next level gives the tunnel that's kept for it. Going on
   to any other, or asking for another, starts with no pieces. So going on with a different seed
   replaces any tunnel that you'd left at the next level, and that can't be taken back.
+- A game starts at the level and seed that its options name. With no seed, it takes the one that's kept
+  for that level, if any. It has the kept tunnel if that's the kept trench, and otherwise no pieces, and
+  the other levels keep theirs. Reading the options is only tested.
 - Opening or closing the page ends a replay, and changes nothing else.
 
 The screen:

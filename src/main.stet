@@ -15,7 +15,7 @@ import ./view
 
 // Retrace the tunnel of a mole that has muddled the layers of a dig.
 data Options {
-  level: Level?,        // start a trench at this level
+  level: Level?,        // start at this level
   seed: u32?,           // play the trenches that this number gives
   notebook: cli.File?,  // keep the notebook here, and not in ~/.mole-notebook
 }
@@ -92,12 +92,9 @@ fn first_trench(options: Options, notebook: Notebook) -> App {
   claim notebook.bookmarks.get(result.level)?.seed == result.seed
     or result.attempt.tunnel.is_empty()
 
-  seed = options.seed else u32(Random.below(random_seeds))
-  if options.level is none and options.seed is none and notebook.present_level is some(level) {
-    return App.resume(level, seed, notebook)
-  }
-
-  App.new(options.level else 1, seed, notebook)
+  if options.seed is some(seed) { return App.visit(options.level else 1, seed, notebook) }
+  level = options.level else notebook.present_level else 1
+  App.resume(level, u32(Random.below(random_seeds)), notebook)
 }
 
 fn describe(error: OpenError) -> Text {

@@ -158,13 +158,14 @@ test "with no home folder, it starts only with --notebook" {
   expect main() == 0
 }
 
-test "it opens where the player last was, unless a level or a seed is given" {
+test "the seed is random only if none is given, at a level that the player has never been in" {
   run_as_written()
   Fs.files[home_notebook] = notebook_format.encode(earlier_notebook())
   Random.below.answer_next(17)
   (arguments, title) = each(
     ("", "Level 2 of 8, seed 7\n"),
-    ("--level 2", "Level 2 of 8, seed 17\n"),
+    ("--level 2", "Level 2 of 8, seed 7\n"),
+    ("--level 3", "Level 3 of 8, seed 17\n"),
     ("--seed 7", "Level 1 of 8, seed 7\n"),
   )
 
