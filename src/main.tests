@@ -4,6 +4,7 @@ import system { FakeDisk, FakeEnv, FakeLog, FakeStdin, FakeStdout }
 import unix { FakeTerminal }
 import extra/tui
 import ./notebook_format
+import ./wall { Direction }
 
 const home_notebook = "/tmp/.mole-notebook"
 
@@ -179,4 +180,49 @@ test "a game that can't use the terminal changes nobody's place" {
   Env.arguments = ["--level", "2", "--seed", "1"]
   Terminal.attached = false
   expect main() == 1 and saved_notebook() == earlier_notebook()
+}
+
+// What terminals send for some keys, and the move that each makes.
+const sequences: List<(Text, Direction?)> = [
+  ("\x1b[A", :up),
+  ("\x1b[B", :down),
+  ("\x1b[C", :right),
+  ("\x1b[D", :left),
+  ("\x1bOA", :up),
+  ("\x1bOB", :down),
+  ("\x1bOC", :right),
+  ("\x1bOD", :left),
+  ("\x1b\x1b[C", :right),  // Esc and then Right
+  ("\x1b[1;5C", none),     // Ctrl-Right
+  ("\x1b[c", none),        // Shift-Right in rxvt
+  ("\x1b[H", none),        // Home
+  ("\x1bOQ", none),        // F2
+  ("\x1b[[C", none),       // F3 on Linux's console
+  ("\x1b[3~", none),       // Delete
+]
+
+test "a key that's split anywhere makes its own move or none, and the next letter works" {
+  run_as_written()
+  (sequence, direction) = each(sequences)
+  cuts = each(0..(1 << (sequence.size - 1)))
+  pause = each(100ms, 1m)
+
+  Env.arguments = ["--level", "8", "--seed", "1"]
+  Stdin.after(1s, "wwwdssd")
+  var time = 2s, sent = 0
+  for end in 1..=sequence.size {
+    if end < sequence.size and (cuts >> (end - 1)) & 1 == 0 { continue }
+    Stdin.after(time, sequence[sent..end])
+    (time, sent) = (time + pause, end)
+  }
+
+  Stdin.after(time, "hq")
+  expect main() == 0
+
+  var unmoved = App.new(8, 1, Notebook.new())
+  for step in [Direction.up, :up, :up, :right, :down, :down, :right] { unmoved.extend(step) }
+  unmoved.give_hint()
+  var moved = copy unmoved
+  if direction is some(step) { moved.extend(step) }
+  expect saved_notebook() == moved.notebook or (cuts != 0 and saved_notebook() == unmoved.notebook)
 }
