@@ -28,6 +28,7 @@
     that README.md gives.
 14. Coming back to the trench that I was last in at a level, by Enter, an option or the page, gives my
     tunnel as I left it, solved or not.
+15. An arrow that arrives in parts never acts as a letter, within the limit that README.md gives.
 
 ## Other rules
 - The mole's own square is always empty. It began in a hollow in the top layer, and it's asleep in

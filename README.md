@@ -46,6 +46,12 @@ is as you left it. Any other starts with no pieces, and becomes your place at it
 `z` goes back one step only. The chance is over once you lay or lift a piece, go on with Enter, choose
 a level on the page or stop the game.
 
+A terminal sends an arrow as Esc, then `[` or `O`, and a letter, and on a slow connection those may
+arrive apart. So after Esc and then `[` or `O`, however long the pauses, the game ignores the next
+character, along with any numbers before it. A split arrow, Home or function key then does nothing.
+The limit is that the game can't tell that from typing: if you press Esc and then `[`, `O` or `o`
+yourself, or one of those with Alt, your next character is lost. Any other key works a moment after Esc.
+
 ## The notebook
 A solved tunnel earns three stars if no shorter one solves the trench, or else two. It earns only one
 if you've ever taken a hint in that trench, even one that you took back. The notebook keeps each
@@ -145,6 +151,7 @@ shortest tunnel always finishes.
   the pieces, the hints, the stars, the page and its totals, and whether it's solved or a piece was
   refused. Generated games compare these with a plain model after every action. Each capital is
   compared with its small letter.
+- That an arrow never acts as a letter, wherever it's split, and that keys still work after Esc.
 - That the notebook opens again with all that was shown, unless the screen said "Not saved". On a
   simulated machine, games are stopped in each way, and saves meet a kill, a power cut or a failing
   disk at each step. That includes what `z` put back, and that a hint was taken back.
@@ -175,6 +182,7 @@ shortest tunnel always finishes.
 | notebook.stet | Each trench's stars and hints, and your place at each level |
 | notebook_format.stet, notebook_file.stet | The notebook as bytes, and locking and saving its file |
 | app.stet | The state of a game: its level, replay, page, notebook and what `z` would put back |
+| split_keys.stet | Ignoring the rest of a key that arrives in parts |
 | picture.stet, view.stet, main.stet | The picture of a wall, the screen and its keys, and starting up |
 
 src/model.tests is the plain model, and src/sessions.tests runs whole games on a simulated machine.

@@ -224,5 +224,9 @@ test "a key that's split anywhere makes its own move or none, and the next lette
   unmoved.give_hint()
   var moved = copy unmoved
   if direction is some(step) { moved.extend(step) }
-  expect saved_notebook() == moved.notebook or (cuts != 0 and saved_notebook() == unmoved.notebook)
+
+  // With no pause at all, Esc and Right are Alt-Right, which does nothing.
+  must_move = cuts == 0 and sequence != "\x1b\x1b[C"
+  expect saved_notebook() == moved.notebook
+    or (not must_move and saved_notebook() == unmoved.notebook)
 }

@@ -6,6 +6,7 @@ import ./attempt { Attempt }
 import ./levels { Level, last_level, mole_may_cross }
 import ./notebook { most_stars }
 import ./picture { picture_columns, picture_rows }
+import ./split_keys
 import ./wall { Direction, Layer, opposite }
 
 // The layers' names stand between the two views.
@@ -43,6 +44,7 @@ pub fn show(edit app: App, columns: Int, rows: Int) {
   // Nothing in the game changes while the terminal is too small to show it.
   claim if columns < 80 or rows < 12 + 2 * (old app).attempt.trench.muddled.depth { app == old app }
 
+  split_keys.ignore_late_parts()
   if is_letter_pressed('q') { ui.quit() }
 
   // A view with squares cut off would be a different puzzle.
