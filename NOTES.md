@@ -1,9 +1,7 @@
 # Notes
 
 ## Open questions about the spec
-- Should a hint that `z` took back still cost stars? The ticket puts the game "back as it was", but
-  rule 9 gives three stars only before any hint, and the paw print has been seen. With `h` and `z`,
-  the first step of every trench would be free. So the paw print goes, and the hint still counts.
+None.
 
 ## Rules that must always hold
 1. Undoing a tunnel never adds or loses a find, and never moves a stone.
@@ -47,6 +45,7 @@
 - `z` takes back my latest `c`, `n` or `h`, and only that one. A `c` with no pieces to lift, or an `h`
   with no paw print left to show, doesn't count. After `n`, the trench that I left is my place at its
   level again. After `h`, the next `h` shows the same paw print.
+- A hint that `z` takes back still costs stars, since its paw print has been seen.
 - `z` ends a replay if it takes something back. The message is then as it was before the key that's
   taken back, so it says that a move was refused only if it did then.
 - The chance to take back is over once I lay or lift a piece, go on with Enter, choose a level on the
@@ -76,6 +75,7 @@
 - The game doesn't start, and leaves the file alone, if the notebook can't be read or made, is
   damaged, isn't a notebook or is in use, or if there's no home folder and no `--notebook`. An empty
   file isn't a notebook. A missing folder isn't made.
+- A notebook from an earlier release opens with all that's in it.
 - A notebook that I may read but not write opens, and says "Not saved" once it has changed.
 - "Not saved" shows on every screen, and the save is tried again at each key, each second and on
   leaving. If that last try fails too, standard error says so, and the exit status is as usual.
