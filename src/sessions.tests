@@ -35,6 +35,41 @@ fn quit(game: HostProcess) {
   expect game.wait_for_exit(1s) == 0
 }
 
+test "the message says when a find moves closer to its own layer" with scenarios {
+  scenarios.run(main.main, autostart: false, () => {
+    game = start_game("--level 8 --seed 1")
+    press(game, "wwds", "Pieces 4/24")
+    press(game, "", "The Tudor horseshoe moves closer to its own layer.")
+  })
+}
+
+test "a longer tunnel is still solved in the next game, and Enter goes on" with scenarios {
+  scenarios.run(main.main, autostart: false, () => {
+    first = start_game("--level 8 --seed 1")
+    press(first, "wwwdssawwdwasdsasddwwddw", "Solved!")
+    quit(first)
+
+    second = start_game("--level 8")
+    press(second, "", "★★☆  Level 8 of 8, seed 1\n")
+    press(second, "", "Solved! Every find is back in its own layer. It can be done in 20 pieces.")
+    press(second, "\r", "Level 8 of 8, seed 2\n")
+    press(second, "", "Pieces 0/24")
+  })
+}
+
+test "Enter comes back to a tunnel and its paw print, which z can't take back" with scenarios {
+  scenarios.run(main.main, autostart: false, () => {
+    game = start_game("--level 2 --seed 1")
+    press(game, "hdss\t1awdw", "★★★  Level 1 of 8, seed 1\n")
+    game.type_text("\rz")
+    wait(1s)
+    expect screen(game).contains("Level 2 of 8, seed 1\n")
+    expect screen(game).contains("Pieces 3/7    → ↓ ↓ · · · ·\nPaw prints    →\n")
+    press(game, "aaww", "Solved!")
+    press(game, "", "★☆☆")
+  })
+}
+
 test "paw prints are still there in the next game, and still cost stars" with scenarios {
   scenarios.run(main.main, autostart: false, () => {
     first = start_game("--level 1 --seed 1")
@@ -159,6 +194,37 @@ test "a file that isn't a notebook is named, and left as it was" with scenarios 
     result = run_command("--notebook book", has_terminal: true)
     expect result.exit_code == 1 and result.stderr == "mole: book isn't a notebook\n"
     expect read_file("book") == "hello"
+  })
+}
+
+test "a notebook that has lost its last byte is damaged, and left as it was" with scenarios {
+  scenarios.run(main.main, autostart: false, () => {
+    game = start_game("--level 1 --seed 1")
+    press(game, "aw", "Pieces 2/4")
+    quit(game)
+    whole = read_file_bytes("book") else panic("the game made it")
+    cut = whole[..whole.size - 1]
+    write_file("book", cut)
+
+    result = run_command("--notebook book", has_terminal: true)
+    expect result.exit_code == 1 and result.stderr == "mole: book is damaged\n"
+    expect read_file_bytes("book") == cut
+  })
+}
+
+test "a notebook in a missing folder isn't made, and nor is the folder" with scenarios {
+  scenarios.run(main.main, autostart: false, () => {
+    result = run_command("--notebook nowhere/book", has_terminal: true)
+    expect result.exit_code == 1
+    expect result.stderr == "mole: nowhere/book can't be made: no such file or folder\n"
+    expect not main_host().edit_disk(disk => disk.is_folder("nowhere"))
+  })
+}
+
+test "a level that's out of range makes no notebook" with scenarios {
+  scenarios.run(main.main, autostart: false, () => {
+    expect run_command("--notebook book --level 9", has_terminal: true).exit_code == 2
+    expect read_file_bytes("book") is none
   })
 }
 
@@ -291,6 +357,22 @@ test "saving goes on once the last saved notebook is copied back" with scenarios
   })
 }
 
+test "what z gave back is saved once another program's file is removed" with scenarios {
+  scenarios.run(main.main, autostart: false, () => {
+    game = start_game("--level 1 --seed 1")
+    press(game, "aw", "Pieces 2/4")
+    press(game, "c", "Pieces 0/4")
+    write_file("book", "hello")
+    press(game, "z", "Pieces 2/4")
+    expect screen(game).contains("Not saved")
+
+    remove_file("book")
+    expect becomes_true(2s, () => not screen(game).contains("Not saved"))
+    stop(game, :kill)
+    press(start_game(), "", "Pieces 2/4    ← ↑ ·")
+  })
+}
+
 test "quitting makes a removed notebook again, with its stars" with scenarios {
   scenarios.run(main.main, autostart: false, () => {
     game = start_game("--level 1 --seed 1")
@@ -408,5 +490,16 @@ test "an arrow in two parts isn't a letter, though a letter after Esc is" with s
     game.type_text(second)
     wait(1s)
     expect screen(game).contains(shown)
+  })
+}
+
+test "Alt-o costs the next character, however late it comes, and Alt-x doesn't" with scenarios {
+  (with_alt, shown) = each(("o", "Pieces 3/4    ← ↑ → ·\n"), ("x", "Pieces 1/4    → · · ·\n"))
+  scenarios.run(main.main, autostart: false, () => {
+    game = start_game("--level 1 --seed 1")
+    press(game, "aw", "Pieces 2/4")
+    game.type_text("\x1b{with_alt}")
+    wait(1s)
+    press(game, "cd", shown)
   })
 }
