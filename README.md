@@ -181,6 +181,7 @@ shortest tunnel always finishes.
 | shortest.stet | The search for a shortest tunnel |
 | notebook.stet | Each trench's stars and hints, and your place at each level |
 | notebook_format.stet, notebook_file.stet | The notebook as bytes, and locking and saving its file |
+| own_contents.stet | Telling what the game has put in that file from what another program has |
 | app.stet | The state of a game: its level, replay, page, notebook and what `z` would put back |
 | split_keys.stet | Ignoring the rest of a key that arrives in parts |
 | picture.stet, view.stet, main.stet | The picture of a wall, the screen and its keys, and starting up |

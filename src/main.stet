@@ -117,7 +117,7 @@ fn main() -> u8 {
     return 1
   }
 
-  var app = first_trench(options, file.saved)
+  var app = first_trench(options, file.saved())
   ending = with Desk = Drawer { file } {
     run_on_screen(edit app) catch e { return io.report(1, "mole: can't use the terminal: {e}") }
   }

@@ -3,27 +3,13 @@
 // A game locks the file itself, so that another is kept out whatever name or link it comes by. A
 // file that was renamed into its place wouldn't have that lock, so saves write in place.
 // Other programs ignore the lock, so each save first looks at what the file holds.
-import crc
 import io
 import system
 import ./notebook { Notebook }
-import ./notebook_format {
-  Unreadable, copy_offsets, decode, encode, half_size, signature, whole_copy,
-}
+import ./notebook_format { Unreadable, copy_offsets, encode, half_size, signature, whole_copy }
+import ./own_contents { OwnContents, Reading }
 
-pub type NotebookFile {
-  path: Path,
-  locked: io.File,
-  // What the file held when it was opened, or after the last save that worked.
-  pub readonly saved: Notebook,
-  // That notebook as the file has it. An earlier release's bytes aren't those that `encode` gives.
-  saved_bytes: List<u8>,
-  // True if the last save, in this game or an earlier one, failed or was cut short.
-  is_unfinished: Bool,
-  // The checksum of each copy that a save may have left in the file, since the last one that
-  // finished.
-  leftovers: Set<u32> = Set(),
-}
+pub type NotebookFile { path: Path, locked: io.File, own: OwnContents }
 
 pub type OpenError =
   | unreadable(system.FsError)
@@ -68,21 +54,11 @@ fn open_read_only(path: Path) -> io.File {
 
 fn lock_and_read(path: Path, take file: io.File) -> NotebookFile {
   file.lock(wait: 0s)
-  (saved_bytes, is_unfinished) = read_whole_copy(file)
-  var opened = NotebookFile {
-    path,
-    locked: file,
-    saved: decode(saved_bytes),
-    saved_bytes,
-    is_unfinished,
-  }
-
-  if is_unfinished { opened.leftovers.add(checksum(saved_bytes)) }
-  opened
+  own = OwnContents.on_opening(read_contents(file))
+  NotebookFile { path, locked: file, own }
 }
 
-// Returns the copy that the file opens as, and whether the file has anything else.
-fn read_whole_copy(file: io.File) -> (List<u8>, Bool) {
+fn read_contents(file: io.File) -> Reading {
   // Some other file may be too large to read.
   if not copy_offsets(file.size())
       .any(at => file.read_exact(at, signature.size) == signature.bytes) {
@@ -91,67 +67,63 @@ fn read_whole_copy(file: io.File) -> (List<u8>, Bool) {
 
   contents = file.read_all()
   whole = whole_copy(contents)
-  (whole, contents.size != whole.size)
+  Reading { whole_copy: whole, has_other_bytes: contents.size != whole.size }
 }
+
+// What the file held when it was opened, or after the last save that worked.
+pub fn NotebookFile.saved(self) -> read Notebook { @own.notebook }
 
 // Returns true if this notebook has been saved, and would last through a power cut. If it was saved
 // already, this doesn't look at the file.
 pub fn NotebookFile.save(edit self, notebook: Notebook) -> Bool {
-  claim if result { @saved == notebook }
+  claim if result { @saved() == notebook }
 
-  if notebook == @saved and not @is_unfinished { return true }
-  encoded = encode(notebook)
-  @write(encoded) catch _ {
-    @is_unfinished = true
+  if not @own.needs_saving(notebook) { return true }
+
+  // Encoding comes first, so that nothing slow is between looking at the file and writing it.
+  after = encode(notebook)
+  (file, before) = @open_to_overwrite() catch _ {
+    @own.record_failure()
     return false
   }
 
-  (@saved, @saved_bytes, @is_unfinished) = (notebook, encoded, false)
-  @leftovers.clear()
+  overwrite(file, before, after) catch _ {
+    @own.record_failure_between(before, after)
+    return false
+  }
+
+  @own = OwnContents.after_saving(notebook, after)
   true
 }
 
 // The last save of a game. Returns true only if the file still has this notebook, changed or not.
 pub fn NotebookFile.finish(take self, notebook: Notebook) -> Bool {
   if not @save(notebook) { return false }
-  _ = @reclaim() catch _ { return false }
-  true
+  @lock_named_file() catch _ { return false }
+  @own.recognizes(read_contents(@locked) catch _ { return false })
 }
 
-fn NotebookFile.write(edit self, encoded: [u8]) {
-  before = @reclaim()
+// Returns a handle to write with, and the copy that's there. Fails unless that's this game's own.
+fn NotebookFile.open_to_overwrite(edit self) -> (io.File, List<u8>) {
+  @lock_named_file()
+  found = read_contents(@locked)
+  if not @own.recognizes(found) { fail @locked.error(:changed) }
 
   // A handle is no use once a sync has failed, so each save has its own.
   file = io.open_to_write(@path, create: false)
   if not file.stat().is_same_file(@locked.stat()) { fail file.error(:changed) }
-  overwrite(file, before, encoded) catch e {
-    @leftovers.extend([checksum(before), checksum(encoded)])
-    fail e
-  }
+  (file, found.whole_copy)
 }
 
-// Makes sure that the name leads to a file that this game has locked and may write over, and
-// returns the copy in it. A file that has been removed is made again.
-fn NotebookFile.reclaim(edit self) -> List<u8> {
-  if io.stat(@path) is some(named) and named.is_same_file(@locked.stat()) {
-    return @own_copy_in(@locked)
-  }
-
-  other = NotebookFile.open(@path, if_missing: @saved)
-  found = @own_copy_in(other.locked)
-  @locked = take other.locked
-  found
+// Makes sure that `locked` is the file that the name leads to now. One that has been removed is
+// made again. If a file that isn't this game's own has taken the name, the lock stays where it was.
+fn NotebookFile.lock_named_file(edit self) {
+  if io.stat(@path) is some(named) and named.is_same_file(@locked.stat()) { return }
+  other = open_or_make(@path, @saved())
+  other.lock(wait: 0s)
+  if not @own.recognizes(read_contents(other)) { fail other.error(:changed) }
+  @locked = other
 }
-
-// Fails unless the file holds just the last saved notebook, or what an unfinished save has left.
-fn NotebookFile.own_copy_in(self, file: io.File) -> List<u8> {
-  (found, has_more) = read_whole_copy(file)
-  is_last_saved = not has_more and (found == @saved_bytes or decode(found) == @saved)
-  if not (is_last_saved or @leftovers.has(checksum(found))) { fail file.error(:changed) }
-  found
-}
-
-fn checksum(bytes: [u8]) -> u32 { crc.crc32(0, bytes) }
 
 // Wherever this stops, the file has a whole copy of the old contents or of the new.
 fn overwrite(file: io.File, before: [u8], after: [u8]) {

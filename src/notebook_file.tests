@@ -2,6 +2,7 @@ import file_details
 import system { FakeDisk }
 import ./first_release { first_release_file }
 import ./notebook { TrenchId }
+import ./notebook_format { decode }
 
 with Fs, Disk, FileInfo, FileControl = FakeDisk.new()
 
@@ -24,11 +25,11 @@ fn copy_in(contents: [u8]) {
 
 test "a missing file is a new notebook, and what's saved there opens again" {
   var file = open()
-  expect file.saved == Notebook.new()
+  expect file.saved() == Notebook.new()
   expect file.save(with_solved(1000)) and file.save(with_solved(2))
   expect io.read("book") == encode(with_solved(2))
   _ = take file
-  expect open().saved == with_solved(2)
+  expect open().saved() == with_solved(2)
 }
 
 test "a notebook that hasn't changed isn't written again" {
@@ -73,7 +74,7 @@ test "a notebook is in use, by any name, until its game ends" {
   expect refusal("book") == :in_use and refusal("link") == :in_use
   expect refusal("another") is none
   _ = take file
-  expect open("link").saved == with_solved(1)
+  expect open("link").saved() == with_solved(1)
 }
 
 test "a notebook that can't be written opens, and is saved once it can be" {
@@ -131,7 +132,7 @@ test "a power cut at any point of two saves leaves the last that worked, or the 
   _ = take file
   Disk.restart(each(0..10))
   reopened = open()
-  expect allowed.any(trenches => reopened.saved == with_solved(trenches))
+  expect allowed.any(trenches => reopened.saved() == with_solved(trenches))
 }
 
 test "after a save fails at any point, a power cut during the next loses nothing that was saved" {
@@ -150,7 +151,7 @@ test "after a save fails at any point, a power cut during the next loses nothing
   _ = take file
   Disk.restart(each(0..5))
   reopened = open()
-  expect allowed.any(trenches => reopened.saved == with_solved(trenches))
+  expect allowed.any(trenches => reopened.saved() == with_solved(trenches))
 }
 
 test "what two failed saves have left is told from another program's copy" {
@@ -174,11 +175,11 @@ test "a game finishes a save that was cut short, even if nothing has changed" {
   _ = take file
 
   var next = open()
-  shown = next.saved
+  shown = copy next.saved()
   expect next.save(shown)
   _ = take next
   Disk.restart(each(0..10))
-  expect open().saved == shown
+  expect open().saved() == shown
 }
 
 test "the first release's file isn't written until its notebook has changed" {
@@ -198,7 +199,7 @@ test "the last saved notebook may be copied back in the first release's layout" 
 test "a power cut at any point of the first save over the first release's file loses nothing" {
   io.save("book", first_release_file())
   var file = open()
-  before = file.saved
+  before = copy file.saved()
 
   // A backup of it may have been put back, after a save in today's layout.
   if each(false, true) {
@@ -216,7 +217,7 @@ test "a power cut at any point of the first save over the first release's file l
   _ = take file
   Disk.restart(each(0..10))
   reopened = open()
-  expect reopened.saved == with_solved(2) or (not is_saved and reopened.saved == before)
+  expect reopened.saved() == with_solved(2) or (not is_saved and reopened.saved() == before)
 }
 
 // So few that a notebook is often one that the game has saved, or has wanted to.
