@@ -47,7 +47,7 @@ pub type App {
   }
 
 // If this is the trench that the player was last in at its level, it has the tunnel that they left.
-pub spec fn has_tunnel_as_left(app: App, before: Notebook) -> Bool {
+spec fn has_tunnel_as_left(app: App, before: Notebook) -> Bool {
   left = before.bookmarks.get(app.level) else return true
   left.seed != app.seed or app.attempt.tunnel == left.tunnel
 }
@@ -89,53 +89,72 @@ spec fn has_same_hints(after: Notebook, before: Notebook) -> Bool {
   }
 }
 
-// Starts this trench with no pieces, in place of the one that the player was last in at its level.
-pub fn App.new(level: Level, seed: u32, take notebook: Notebook) -> App {
+// How the game is on coming into a trench, by any way. Its level's bookmark has moved there.
+spec fn has_just_arrived(app: App, level: Level, seed: u32, before: Notebook) -> Bool {
+  app.level == level
+    and app.seed == seed
+    and app.outcome is none
+    and app.replayed is none
+    and not app.is_page_open
+    and app.before_slip is none
+    and is_marked(app.notebook, before, level, app.bookmark())
+}
+
+// Starts this trench with no pieces. The tunnel that was left at its level is always lost.
+fn App.discard_and_start(level: Level, seed: u32, take notebook: Notebook) -> App {
   claim never panics
-  claim result.level == level and result.seed == seed and result.attempt.tunnel.is_empty()
-  claim result.outcome is none and result.replayed is none and not result.is_page_open
-  claim result.before_slip is none
+  claim has_just_arrived(result, level, seed, old notebook)
+  claim result.attempt.tunnel.is_empty() and not result.attempt.is_accepted()
   claim identical(result.notebook.entries, (old notebook).entries)
-  claim is_marked(result.notebook, old notebook, level, result.bookmark())
-  claim not result.attempt.is_accepted()
 
   attempt = Attempt.new(make_trench(level, seed))
   notebook.mark(level, Bookmark { seed, tunnel: [] })
   App { level, seed, attempt, notebook }
 }
 
-// Goes back to the trench that the player was last in at this level, with the tunnel that they left
-// there. If they've never been there, it starts the trench of `first_seed`.
-pub fn App.resume(level: Level, first_seed: u32, take notebook: Notebook) -> App {
+// Goes to this trench, and has the tunnel that was left there if it's the level's bookmark. If the
+// bookmark is another trench, that one's tunnel is lost.
+fn App.resume_or_discard(level: Level, seed: u32, take notebook: Notebook) -> App {
   claim never panics
-  claim result.level == level
-  claim result.outcome is none and result.replayed is none and not result.is_page_open
-  claim result.before_slip is none
-  claim result.bookmark()
-    == ((old notebook).bookmarks.get(level) else Bookmark { seed: first_seed, tunnel: [] })
-  claim is_marked(result.notebook, old notebook, level, result.bookmark())
-  claim keeps_score(result, old notebook) and has_same_hints(result.notebook, old notebook)
-
-  bookmark = notebook.bookmarks.get(level) else return App.new(level, first_seed, notebook)
-  var app = App.new(level, bookmark.seed, notebook)
-  app.change_tunnel(bookmark.attempt(level) else panic("a bookmark's tunnel can be laid"), none)
-  app
-}
-
-// Goes to this trench. It has the tunnel that the player left if it's the one that they were last
-// in at its level, and otherwise no pieces.
-pub fn App.visit(level: Level, seed: u32, take notebook: Notebook) -> App {
-  claim never panics
-  claim result.level == level and result.seed == seed
-  claim result.outcome is none and result.replayed is none and not result.is_page_open
-  claim result.before_slip is none
+  claim has_just_arrived(result, level, seed, old notebook)
   claim has_tunnel_as_left(result, old notebook)
   claim (old notebook).bookmarks.get(level)?.seed == seed or result.attempt.tunnel.is_empty()
-  claim is_marked(result.notebook, old notebook, level, result.bookmark())
   claim keeps_score(result, old notebook) and has_same_hints(result.notebook, old notebook)
 
-  if notebook.bookmarks.get(level)?.seed == seed { return App.resume(level, seed, notebook) }
-  App.new(level, seed, notebook)
+  if notebook.bookmarks.get(level) is some(left) and left.seed == seed {
+    attempt = left.attempt(level) else panic("a bookmark's tunnel can be laid")
+    var app = App.discard_and_start(level, seed, notebook)
+    app.change_tunnel(attempt, none)
+    return app
+  }
+
+  App.discard_and_start(level, seed, notebook)
+}
+
+// Starts a game at the level and the seed that the player asked for, if they did. `random_seed` is
+// for a level that they've never been in.
+pub fn App.start(level: Level?, seed: u32?, random_seed: u32, take notebook: Notebook) -> App {
+  claim never panics
+  claim has_just_arrived(result, result.level, result.seed, old notebook)
+  claim keeps_score(result, old notebook) and has_same_hints(result.notebook, old notebook)
+
+  // It's the trench that was asked for.
+  claim if seed is some(asked) {
+    result.level == (level else 1) and result.seed == asked
+  } else {
+    result.level == (level else (old notebook).present_level else 1)
+      and result.seed == ((old notebook).bookmarks.get(result.level)?.seed else random_seed)
+  }
+
+  // So starting a game loses no tunnel, unless `seed` names another trench at that level.
+  claim has_tunnel_as_left(result, old notebook)
+  claim (old notebook).bookmarks.get(result.level)?.seed == result.seed
+    or result.attempt.tunnel.is_empty()
+
+  if seed is some(asked) { return App.resume_or_discard(level else 1, asked, notebook) }
+  first_level = level else notebook.present_level else 1
+  first_seed = notebook.last_seed(first_level) else random_seed
+  App.resume_or_discard(first_level, first_seed, notebook)
 }
 
 fn App.bookmark(self) -> Bookmark { Bookmark { seed: @seed, tunnel: @attempt.tunnel } }
@@ -291,11 +310,14 @@ pub fn App.toggle_page(edit self) {
   (@is_page_open, @replayed) = (not @is_page_open, none)
 }
 
+// Goes to the level's bookmark, so it loses no tunnel. A level with none gets the present seed.
 pub fn App.go_to_level(edit self, level: Level) {
   claim never panics
-  claim self == App.resume(level, old @seed, old @notebook)
+  claim @bookmark()
+    == ((old @notebook).bookmarks.get(level) else Bookmark { seed: old @seed, tunnel: [] })
+  claim self == App.resume_or_discard(level, @seed, old @notebook)
 
-  self = App.resume(level, @seed, @notebook)
+  self = App.resume_or_discard(level, @notebook.last_seed(level) else @seed, @notebook)
 }
 
 spec fn App.undone_pieces(self) -> Int { @replayed else @attempt.tunnel.size }
@@ -312,7 +334,7 @@ pub fn App.second_view(self) -> Wall {
 // A new game of the same level, from the first seed after the old one that gives a different wall.
 spec fn is_next_trench(after: App, before: App) -> Bool {
   after.level == before.level
-    and after == App.new(after.level, after.seed, before.notebook)
+    and after == App.discard_and_start(after.level, after.seed, before.notebook)
     and after.attempt.trench.muddled != before.attempt.trench.muddled
     and every skipped: u32 {
       if skipped -% before.seed < after.seed -% before.seed {
@@ -329,7 +351,7 @@ fn App.start_next_trench(edit self) {
   var seed = @seed +% 1
   while make_trench(@level, seed).muddled == @attempt.trench.muddled { seed +%= 1 }
 
-  self = App.new(@level, seed, @notebook)
+  self = App.discard_and_start(@level, seed, @notebook)
 }
 
 // Swaps this trench for another of the same level.
@@ -366,7 +388,7 @@ pub fn App.take_back(edit self) {
   earlier = @before_slip else return
   var notebook = @notebook
   notebook.take_back_hints(TrenchId { level: @level, seed: earlier.seed }, earlier.hints)
-  var app = App.new(@level, earlier.seed, notebook)
+  var app = App.discard_and_start(@level, earlier.seed, notebook)
   app.change_tunnel(earlier.attempt, earlier.outcome)
   self = app
 }
@@ -379,7 +401,7 @@ pub fn App.advance(edit self) {
   claim if not restores_layers((old @attempt).trench, (old @attempt).tunnel) {
     self == old self
   } else if old @level < last_level {
-    self == App.visit(old @level + 1, old @seed, old @notebook)
+    self == App.resume_or_discard(old @level + 1, old @seed, old @notebook)
   } else {
     is_next_trench(self, old self)
   }
@@ -388,7 +410,7 @@ pub fn App.advance(edit self) {
   if @level == last_level {
     @start_next_trench()
   } else {
-    self = App.visit(@level + 1, @seed, @notebook)
+    self = App.resume_or_discard(@level + 1, @seed, @notebook)
   }
 }
 

@@ -7,7 +7,7 @@ import screen_io { ScreenIo }
 import settings
 import terminal
 import extra/term_ui as ui
-import ./app { App, has_tunnel_as_left }
+import ./app { App }
 import ./levels { Level }
 import ./notebook { Notebook }
 import ./notebook_file { NotebookFile, OpenError }
@@ -71,32 +71,6 @@ fn run_on_screen(edit app: App) -> ui.Ending {
   ending
 }
 
-fn first_trench(options: Options, notebook: Notebook) -> App {
-  // Starting a game loses no tunnel and no place, unless --seed names another trench at that level.
-  claim has_tunnel_as_left(result, notebook)
-  claim if options.seed is none and notebook.bookmarks.get(result.level) is some(left) {
-    result.seed == left.seed
-  }
-
-  claim every other: Level {
-    other == result.level or result.notebook.bookmarks.get(other) == notebook.bookmarks.get(other)
-  }
-
-  // It's the trench that the options name, and one that wasn't the player's place has no pieces.
-  claim if options.seed is some(seed) {
-    result.level == (options.level else 1) and result.seed == seed
-  } else {
-    result.level == (options.level else notebook.present_level else 1)
-  }
-
-  claim notebook.bookmarks.get(result.level)?.seed == result.seed
-    or result.attempt.tunnel.is_empty()
-
-  if options.seed is some(seed) { return App.visit(options.level else 1, seed, notebook) }
-  level = options.level else notebook.present_level else 1
-  App.resume(level, u32(Random.below(random_seeds)), notebook)
-}
-
 fn describe(error: OpenError) -> Text {
   match error {
     :unreadable(reason) => "can't be read: {reason}"
@@ -117,7 +91,7 @@ fn main() -> u8 {
     return 1
   }
 
-  var app = first_trench(options, file.saved())
+  var app = App.start(options.level, options.seed, u32(Random.below(random_seeds)), file.saved())
   ending = with Desk = Drawer { file } {
     run_on_screen(edit app) catch e { return io.report(1, "mole: can't use the terminal: {e}") }
   }

@@ -3,6 +3,7 @@ import sockets { FakeSignals }
 import system { FakeDisk, FakeEnv, FakeLog, FakeStdin, FakeStdout }
 import unix { FakeTerminal }
 import extra/tui
+import ./app { app_at }
 import ./notebook_format
 import ./wall { Direction }
 
@@ -137,7 +138,7 @@ fn saved_notebook() -> Notebook { notebook_format.decode(io.read(home_notebook))
 
 // Level 2 with seed 7, and one hint there.
 fn earlier_notebook() -> Notebook {
-  var app = App.new(2, 7, Notebook.new())
+  var app = app_at(2, 7)
   app.give_hint()
   app.notebook
 }
@@ -219,7 +220,7 @@ test "a key that's split anywhere makes its own move or none, and the next lette
   Stdin.after(time, "hq")
   expect main() == 0
 
-  var unmoved = App.new(8, 1, Notebook.new())
+  var unmoved = app_at(8, 1)
   for step in [Direction.up, :up, :up, :right, :down, :down, :right] { unmoved.extend(step) }
   unmoved.give_hint()
   var moved = copy unmoved

@@ -45,6 +45,9 @@ pub fn Notebook.new() -> Notebook { Notebook {} }
 
 pub fn Notebook.entry(self, id: TrenchId) -> Entry { @entries.get(id) else Entry {} }
 
+// Returns the seed of a level's bookmark, or none if the player has never been there.
+pub fn Notebook.last_seed(self, level: Level) -> u32? { @bookmarks.get(level)?.seed }
+
 // True if this trench now has this entry, and nothing else has changed.
 pub spec fn has_only_changed(
   after: Notebook,

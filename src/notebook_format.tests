@@ -1,11 +1,11 @@
-import ./app { App }
+import ./app { app_at }
 import ./first_release { first_release_file }
 import ./notebook { Bookmark, Entry, TrenchId }
 import ./sketch { steps }
 
 // Level 1 has three stars and a hint, and the player is two pieces into level 2.
 fn played() -> Notebook {
-  var app = App.new(1, 1, Notebook.new())
+  var app = app_at(1, 1)
   for direction in steps("luru") { app.extend(direction) }
   app.give_hint()
   app.advance()

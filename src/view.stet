@@ -134,7 +134,7 @@ fn level_line(app: App, level: Level) {
   solved = "{tally.solved} solved".pad_start(15)
   stars = "{tally.stars}".pad_start(9) + if tally.stars == 1 { " star " } else { " stars" }
   (mark, style) = if level == app.level { (">", bold) } else { (" ", Style {}) }
-  seed = app.notebook.bookmarks.get(level).map(bookmark => "     seed {bookmark.seed}")
+  seed = app.notebook.last_seed(level).map(last => "     seed {last}")
   ui.label("{mark} Level {level}{solved}{stars}{seed else ""}", style: style)
 }
 

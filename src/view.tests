@@ -1,6 +1,6 @@
 // A Session runs the view with no terminal.
+import ./app { app_at }
 import ./model { Model, has_tick }
-import ./notebook { Notebook }
 
 const up = "\x1b[A"
 const down = "\x1b[B"
@@ -12,7 +12,7 @@ type Game { app: App, session: ui.Session, columns: Int = 80, rows: Int = 24 }
 
 // Level 1 with seed 1 is solved by left, up, right, up.
 fn Game.new(level: Int = 1, seed: u32 = 1) -> Game {
-  Game { app: App.new(level, seed, Notebook.new()), session: ui.Session.new((80, 24)) }
+  Game { app: app_at(level, seed), session: ui.Session.new((80, 24)) }
 }
 
 // Types these keys, and returns the text on the screen.

@@ -12,7 +12,7 @@ fn main() {
     notebook.award(TrenchId { level: i % 8 + 1, seed: u32(100 + i) }, 2)
   }
 
-  io.save(".mole-notebook", notebook_format.encode(App.new(8, 1, notebook).notebook))
+  io.save(".mole-notebook", notebook_format.encode(App.start(8, 1, 0, notebook).notebook))
 
   began = Clock.monotonic()
   var first = Game.start()
