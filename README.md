@@ -183,6 +183,7 @@ shortest tunnel always finishes.
 | notebook_format.stet, notebook_file.stet | The notebook as bytes, and locking and saving its file |
 | own_contents.stet | Telling what the game has put in that file from what another program has |
 | app.stet | The state of a game: its level, replay, page, notebook and what `z` would put back |
+| app_claims.stet | Claims about several actions in a row. The game never calls it |
 | split_keys.stet | Ignoring the rest of a key that arrives in parts |
 | picture.stet, view.stet, main.stet | The picture of a wall, the screen and its keys, and starting up |
 

@@ -1,5 +1,7 @@
 // The state of a game, and what the player can do to it. This module knows nothing about the
 // screen.
+part app_claims
+
 import ./attempt { Attempt, Outcome, is_move, outcome_of, restores_layers }
 import ./levels { Level, last_level, make_trench }
 import ./notebook { Bookmark, Entry, Notebook, Stars, TrenchId, has_only_changed, is_marked }
@@ -412,68 +414,4 @@ pub fn App.advance(edit self) {
   } else {
     self = App.resume_or_discard(@level + 1, @seed, @notebook)
   }
-}
-
-// Clears the tunnel, lays another and presses Enter. It's here for its claim, which is about all
-// that a player does to win.
-pub fn App.after_playing(self, tunnel: [Direction]) -> App {
-  // Whatever the player did before, any tunnel that works gets them out of this trench, and they
-  // never lose a level by it.
-  claim if restores_layers(@attempt.trench, tunnel) {
-    result.level > @level or (result.level == last_level and result.seed != @seed)
-  }
-
-  var app = self
-  app.clear()
-  for done, direction in tunnel {
-    invariant is_same_puzzle(app, self) and app.attempt.tunnel.size <= done
-    invariant if restores_layers(@attempt.trench, tunnel) {
-      followed(@attempt.trench.muddled, app.attempt.tunnel)
-        == followed(@attempt.trench.muddled, tunnel[..done])
-    }
-
-    proof route.routes_join(@attempt.trench.muddled, tunnel[..done + 1], tunnel[done + 1..])
-    app.extend(direction)
-  }
-
-  app.advance()
-  app
-}
-
-pub type Slip = clear | replace_trench | give_hint
-
-// Makes a slip, and takes it back. It's here for its claims, which are about the two together.
-pub fn App.after_taking_back(self, slip: Slip) -> App {
-  spec counts = match slip {
-    :clear => not @attempt.tunnel.is_empty()
-    :replace_trench => true
-    :give_hint => @hints() < @attempt.trench.limit()
-  }
-
-  // The player has just the trench, the tunnel, the paw prints, the stars and the places they had.
-  claim if counts {
-    result.level == @level and result.seed == @seed and result.attempt == @attempt
-  }
-
-  claim if counts {
-    every id: TrenchId {
-      result.notebook.entry(id).hints == @notebook.entry(id).hints
-        and result.notebook.entry(id).stars == @notebook.entry(id).stars
-    }
-  }
-
-  claim if counts { is_marked(result.notebook, @notebook, @level, @bookmark()) }
-
-  // A look at a paw print is never free, and no other slip costs stars.
-  claim if counts { result.was_hinted() == (@was_hinted() or slip is :give_hint) }
-
-  var app = self
-  match slip {
-    :clear => app.clear()
-    :replace_trench => app.replace_trench()
-    :give_hint => app.give_hint()
-  }
-
-  app.take_back()
-  app
 }

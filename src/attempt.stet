@@ -117,19 +117,21 @@ pub fn Attempt.lift(edit self) {
   _ = @tunnel.pop()
 }
 
-// Extends a new tunnel by each step in turn. It's here for its claim, which is about a whole game.
-pub fn Attempt.of(trench: Trench, tunnel: [Direction]) -> Attempt {
-  // Any tunnel within the limit that restores the layers can be laid, and is then accepted.
-  claim if restores_layers(trench, tunnel) { result.is_accepted() }
+// Makes each move in turn, as a player would, so some may lift a piece or be refused. Tests lay
+// their tunnels with this, and the game never calls it.
+pub fn Attempt.after_moves(trench: Trench, moves: [Direction]) -> Attempt {
+  // Any tunnel that works can be laid and is accepted, even in a trench that a test has dug by
+  // hand.
+  claim if restores_layers(trench, moves) { result.is_accepted() }
 
   var attempt = Attempt.new(trench)
-  for done, direction in tunnel {
+  for done, direction in moves {
     invariant attempt.trench == trench and attempt.tunnel.size <= done
-    invariant if restores_layers(trench, tunnel) {
-      followed(trench.muddled, attempt.tunnel) == followed(trench.muddled, tunnel[..done])
+    invariant if restores_layers(trench, moves) {
+      followed(trench.muddled, attempt.tunnel) == followed(trench.muddled, moves[..done])
     }
 
-    proof route.routes_join(trench.muddled, tunnel[..done + 1], tunnel[done + 1..])
+    proof route.routes_join(trench.muddled, moves[..done + 1], moves[done + 1..])
     _ = attempt.extend(direction)
   }
 

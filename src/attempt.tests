@@ -10,7 +10,9 @@ fn trench_after(journey: Str) -> Trench {
 // 0100000
 // 12#m111
 // 2221222
-fn after_laying(tunnel: Str) -> Attempt { Attempt.of(trench_after("ddrru"), steps(tunnel)) }
+fn after_laying(tunnel: Str) -> Attempt {
+  Attempt.after_moves(trench_after("ddrru"), steps(tunnel))
+}
 
 test "the mole's own trail is accepted, but not until its last piece" {
   expect after_laying("dlluu").is_accepted()
@@ -21,7 +23,7 @@ test "a tunnel that the mole didn't take is accepted if it restores the layers" 
   // The mole went along the top before it dug down, and that left no trace.
   trench = trench_after("rrrd")
   expect trench.trail() == steps("ulll")
-  expect Attempt.of(trench, steps(each("u", "ur", "urr", "ull"))).is_accepted()
+  expect Attempt.after_moves(trench, steps(each("u", "ur", "urr", "ull"))).is_accepted()
 }
 
 test "a stone, an edge and the limit each refuse a piece" {

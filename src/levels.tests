@@ -9,7 +9,7 @@ test "every trench follows its level's plan, and its trail solves it" (level: Le
   expect not Attempt.new(trench).is_accepted()
 
   // No piece of the trail cancels another.
-  solved = Attempt.of(trench, trench.trail())
+  solved = Attempt.after_moves(trench, trench.trail())
   expect solved.is_accepted() and solved.tunnel == trench.trail()
 }
 

@@ -77,7 +77,7 @@ test "any tunnel is drawn where it goes, and nowhere else" (
   follows_mole: Bool,  // Its tunnels are longer than random ones.
 ) {
   trench = make_trench(level, seed)
-  attempt = Attempt.of(trench, if follows_mole { trench.trail() } else { moves })
+  attempt = Attempt.after_moves(trench, if follows_mole { trench.trail() } else { moves })
   wall = trench.muddled
   drawn = cells(paint(wall, attempt.tunnel))
 

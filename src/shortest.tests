@@ -9,6 +9,6 @@ test "the shortest tunnel may be the mole's own, or a few pieces shorter" {
 test "the shortest tunnel can be laid, and is accepted" (level: Level, seed: u32) {
   trench = make_trench(level, seed)
   tunnel = shortest_tunnel(trench)
-  laid = Attempt.of(trench, tunnel)
+  laid = Attempt.after_moves(trench, tunnel)
   expect laid.tunnel == tunnel and laid.is_accepted()
 }
