@@ -179,7 +179,7 @@ shortest tunnel always finishes.
 | trench.stet, levels.stet | A puzzle, and how one is made up for each level |
 | attempt.stet | The player's tunnel, and when it's accepted |
 | shortest.stet | The search for a shortest tunnel |
-| notebook.stet | Each trench's stars and hints, and your place at each level |
+| notebook.stet | Each trench's stars and hints, and each level's bookmark |
 | notebook_format.stet, notebook_file.stet | The notebook as bytes, and locking and saving its file |
 | own_contents.stet | Telling what the game has put in that file from what another program has |
 | app.stet | The state of a game: its level, replay, page, notebook and what `z` would put back |

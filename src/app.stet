@@ -40,7 +40,7 @@ pub type App {
   claim @stars() >= stars_earned(self)
   claim every method { keeps_score(self, old @notebook) }
   claim every method { keeps_paw_prints(self, old self) }
-  // The notebook always has the player's place, and going elsewhere leaves it there.
+  // This level's bookmark is always up to date, and going elsewhere leaves it as it is.
   claim @notebook.present_level == @level and @notebook.bookmarks.get(@level) == @bookmark()
   claim every method { is_marked(@notebook, old @notebook, @level, @bookmark()) }
   // No way of arriving at a level loses the tunnel that was left in that very trench.

@@ -176,7 +176,7 @@ test "the seed is random only if none is given, at a level that the player has n
   expect main() == 0 and last_frame().text().contains(title)
 }
 
-test "a game that can't use the terminal changes nobody's place" {
+test "a game that can't use the terminal moves no bookmark" {
   Fs.files[home_notebook] = notebook_format.encode(earlier_notebook())
   Env.arguments = ["--level", "2", "--seed", "1"]
   Terminal.attached = false

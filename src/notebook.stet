@@ -100,8 +100,8 @@ pub fn Notebook.take_back_hints(edit self, id: TrenchId, kept: Size) {
   }
 }
 
-// True if the player's place is now this one, and the other levels have the bookmarks that they
-// had.
+// True if the player is now at this level and bookmark, and the other levels' bookmarks are as they
+// were.
 pub spec fn is_marked(after: Notebook, before: Notebook, level: Level, bookmark: Bookmark) -> Bool {
   after.present_level == level and after.bookmarks.get(level) == bookmark and every other: Level {
     other == level or after.bookmarks.get(other) == before.bookmarks.get(other)

@@ -376,7 +376,7 @@ test "a c with no pieces to lift isn't the latest, and laying a piece ends the c
   expect game.press("cdz").contains("Pieces 1/7    → ·")
 }
 
-test "z gives back the trench that n left, which is the place at its level again" {
+test "z gives back the trench that n left, which is its level's bookmark again" {
   var game = Game()
   fresh = game.press("awn")
   expect fresh.contains("seed 2\n") and fresh.contains("Pieces 0/4")
