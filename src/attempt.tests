@@ -1,4 +1,4 @@
-import ./sketch { sketch, steps }
+import ./helpers/sketch { sketch, steps }
 import ./wall { Place }
 
 const stones = [Place { column: 2, row: 1 }]

@@ -1,5 +1,5 @@
 import ./attempt { Attempt }
-import ./sketch { sketch }
+import ./helpers/sketch { sketch }
 
 test "every trench follows its level's plan, and its trail solves it" (level: Level, seed: u32) {
   trench = make_trench(level, seed)

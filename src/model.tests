@@ -3,7 +3,7 @@
 // happens in it by itself.
 import ./levels { make_trench }
 import ./shortest { shortest_tunnel }
-import ./sketch { sketch }
+import ./helpers/sketch { sketch }
 
 // The game before a key that `z` can take back.
 pub data Earlier { seed: u32, tunnel: Text, refusal: Text, hints: Int }

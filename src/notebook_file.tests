@@ -1,6 +1,6 @@
 import file_details
 import system { FakeDisk }
-import ./first_release { first_release_file }
+import ./helpers/first_release { first_release_file }
 import ./notebook { TrenchId }
 import ./notebook_format { decode }
 

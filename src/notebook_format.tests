@@ -1,7 +1,7 @@
 import ./app { app_at }
-import ./first_release { first_release_file }
+import ./helpers/first_release { first_release_file }
 import ./notebook { Bookmark, Entry, TrenchId }
-import ./sketch { steps }
+import ./helpers/sketch { steps }
 
 // Level 1 has three stars and a hint, and the player is two pieces into level 2.
 fn played() -> Notebook {

@@ -2,7 +2,7 @@ import colors { ColorSupport }
 import extra/tui
 import ./attempt { Attempt }
 import ./levels { Level, make_trench }
-import ./sketch { steps }
+import ./helpers/sketch { steps }
 
 // The mole is in the middle, with room on every side.
 fn open_wall() -> Wall {

@@ -4,7 +4,7 @@ import server/scenarios {
   HostProcess, becomes_true, main_host, power_loss, read_file, read_file_bytes, remove_file,
   run_command, start_command, wait, write_file,
 }
-import ./first_release { first_release_file }
+import ./helpers/first_release { first_release_file }
 import ./main
 
 fn screen(game: HostProcess) -> Text {

@@ -1,4 +1,4 @@
-import ./sketch { sketch, steps }
+import ./helpers/sketch { sketch, steps }
 import ./wall { Place }
 
 fn small_wall() -> Wall { Wall.undisturbed(3, [Place { column: 2, row: 1 }], 1) }

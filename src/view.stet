@@ -20,7 +20,7 @@ const text_rows = 10
 // The hints line up under the pieces.
 const label_columns = 14
 
-const replay_beat = 450ms
+pub const replay_beat = 450ms
 const save_retry_period = 1s
 
 const bold = Style { bold: true }

@@ -1,43 +1,7 @@
-// A Session runs the view with no terminal.
-import ./app { app_at }
+import ./helpers/game { Game, backspace, down, left, long_way, right, screen_after, short_way, up }
+import ./helpers/screen_text { first_line, layer_rows, level_lines, second_view }
+import ./helpers/sketch { letters }
 import ./model { Model, has_tick }
-
-const up = "\x1b[A"
-const down = "\x1b[B"
-const right = "\x1b[C"
-const left = "\x1b[D"
-const backspace = "\x7f"
-
-type Game { app: App, session: ui.Session, columns: Int = 80, rows: Int = 24 }
-
-// Level 1 with seed 1 is solved by left, up, right, up.
-fn Game.new(level: Int = 1, seed: u32 = 1) -> Game {
-  Game { app: app_at(level, seed), session: ui.Session.new((80, 24)) }
-}
-
-// Types these keys, and returns the text on the screen.
-fn Game.press(edit self, keys: Str) -> Text {
-  @session.send_keys(keys)
-  @session
-    .render((edit provider) => with ui.View = edit provider { show(edit @app, @columns, @rows) })
-    .text()
-}
-
-// Nothing is drawn at the new size until the next `press`.
-fn Game.set_size(edit self, size: (Int, Int)) {
-  @session.resize(size)
-  (@columns, @rows) = size
-}
-
-fn screen_after(keys: Str) -> Text {
-  var game = Game()
-  game.press(keys)
-}
-
-// Returns the rows of the two views that hold squares, without the seams between them.
-fn layer_rows(screen: Str) -> List<Text> {
-  screen.lines().filter(line => line.contains("✓") or line.contains("✗")).map(line => copy line)
-}
 
 test "both views start with the muddled wall, whose misplaced finds point toward their layers" {
   expect layer_rows(screen_after("")) == [
@@ -99,8 +63,8 @@ test "every capital does just what its small letter does, whatever is going on" 
   _ = capital.press(earlier)
 
   columns = each(80, 60)
-  small.set_size((columns, 24))
-  capital.set_size((columns, 24))
+  small.resize_without_drawing((columns, 24))
+  capital.resize_without_drawing((columns, 24))
   letter = "{Char(u8(each(0..26)) + 'a')}"
   expect capital.press(letter.upper_ascii()) == small.press(letter)
   expect capital.app == small.app and capital.session.has_quit() == small.session.has_quit()
@@ -132,7 +96,7 @@ test "a key does the same, however the terminal sends it" {
 fn screen_after_parts(parts: [Str]) -> Text {
   var game = Game()
   for keys in parts { _ = game.press(keys) }
-  game.press("")
+  game.draw()
 }
 
 test "Esc alone does nothing, and any key works a moment after it" {
@@ -163,9 +127,9 @@ test "the numbers in a split key choose no level on the page" {
 test "an arrow isn't a letter if the terminal was too small for its first part" {
   var game = Game()
   before = game.press("aw")
-  game.set_size(each((60, 10), (1, 1), (0, 0)))
+  game.resize_without_drawing(each((60, 10), (1, 1), (0, 0)))
   _ = game.press("\x1b")
-  _ = game.resize(80, 24)
+  _ = game.resize_and_draw(80, 24)
   expect game.press("[C") == before
 }
 
@@ -237,13 +201,9 @@ test "n gives another trench of the same level, with no pieces laid" {
 test "n gives another trench even if the next seed gives the same one" {
   (level, seed) = each((1, 2393), (2, 22_330), (3, 67_493))
   var game = Game(level, u32(seed))
-  before = layer_rows(game.press(""))
+  before = layer_rows(game.draw())
   screen = game.press("n")
   expect layer_rows(screen) != before and screen.contains("Level {level} of 8, seed {seed + 2}\n")
-}
-
-fn Game.solve(edit self) -> Text {
-  @press(@app.attempt.trench.trail().map(direction => "{control(direction).letter}").join(""))
 }
 
 test "every level can be played through, and the last goes on with new trenches" {
@@ -256,16 +216,7 @@ test "every level can be played through, and the last goes on with new trenches"
     _ = game.press("\r")
   }
 
-  expect game.press("").contains("Level 8 of 8, seed 2")
-}
-
-fn Game.wait(edit self, time: Duration) -> Text {
-  @session.advance(time)
-  @press("")
-}
-
-fn second_view(screen: Str) -> List<Text> {
-  layer_rows(screen).map(row => row.char_list()[picture_columns..].map(char => "{char}").join(""))
+  expect game.draw().contains("Level 8 of 8, seed 2")
 }
 
 test "Space undoes the tunnel again, a piece at a time" {
@@ -306,11 +257,9 @@ test "hints outlast a cleared tunnel, and don't go with the player to another tr
   expect not screen_after(each("hn", "hawdw\r")).contains("Paw prints")
 }
 
-fn first_line(screen: Str) -> Text { copy screen.lines()[0] }
-
 test "a shortest tunnel earns three stars, and a later hint takes none away" {
   var game = Game()
-  expect first_line(game.press("")).contains("☆☆☆")
+  expect first_line(game.draw()).contains("☆☆☆")
   solved = game.press("awdw")
   expect first_line(solved).contains("★★★") and not solved.contains("It can be done in")
   hinted = game.press("h")
@@ -320,9 +269,6 @@ test "a shortest tunnel earns three stars, and a later hint takes none away" {
 test "after a hint, even a shortest tunnel earns one star" {
   expect first_line(screen_after(each("hawdw", "awdhw", "hcawdw", "hawdwcawdw"))).contains("★☆☆")
 }
-
-const long_way = "wwwdssawwdwasdsasddwwddw"  // These solve level 8 with seed 1.
-const short_way = "wwwdssdwwasawdwdsddw"
 
 test "a longer tunnel earns two stars, and a trench keeps its best" {
   var game = Game(8)
@@ -355,7 +301,7 @@ test "the key help mentions Tab, and that a hint costs stars" {
 
 test "the key help mentions z, even on the smallest terminal" {
   var game = Game()
-  screen = game.resize(80, 18)
+  screen = game.resize_and_draw(80, 18)
   expect screen.contains("c clear  z take back  Tab notebook") and screen.contains("q quit")
   expect not screen.contains("…")
 }
@@ -396,7 +342,7 @@ test "z goes back just one step" {
 
 test "z gives back the trench that n left, even if n skipped a seed or went around to 0" {
   var game = Game(1, each(u32(2393), u32.max_value()))
-  before = game.press("")
+  before = game.draw()
   expect game.press("nz") == before
 }
 
@@ -487,16 +433,9 @@ test "Enter can't be taken back, even on the last level, where it does as n does
 test "z waits for a terminal that's large enough, and isn't kept for later" {
   var game = Game()
   cleared = game.press("awc")
-  _ = game.resize(60, 24)
+  _ = game.resize_and_draw(60, 24)
   _ = game.press("z")
-  expect game.resize(80, 24) == cleared and game.press("z") == screen_after("aw")
-}
-
-// Returns the page's line for each level, with single spaces between its words.
-fn level_lines(screen: Str) -> List<Text> {
-  screen.lines()
-    .map(line => line.words().list().join(" "))
-    .filter(line => line.starts_with("Level ") or line.starts_with("> Level "))
+  expect game.resize_and_draw(80, 24) == cleared and game.press("z") == screen_after("aw")
 }
 
 test "the page counts each level's solved trenches and their stars, and marks the present one" {
@@ -595,19 +534,19 @@ test "a longer tunnel that's come back to still gives the fewest pieces" {
 
 test "a digit may lead to a trench that's too deep for the terminal, and then the game waits" {
   var game = Game()
-  _ = game.resize(80, 18)
+  _ = game.resize_and_draw(80, 18)
   expect level_lines(game.press("\t")).size == 8
   for keys in ["8", "\t", "1"] {
     expect game.press(keys).trim() == "Make the terminal at least 80 by 24, or press q to quit."
   }
 
-  screen = game.resize(80, 24)
+  screen = game.resize_and_draw(80, 24)
   expect screen.contains("Level 8 of 8, seed 1\n") and screen.contains("Pieces 0/24")
 }
 
 test "the page fits the smallest terminal that any level needs, and says how stars are earned" {
   var game = Game()
-  _ = game.resize(80, 18)
+  _ = game.resize_and_draw(80, 18)
   screen = game.press("\t")
   expect level_lines(screen).size == 8 and not screen.contains("…")
   expect screen.contains("three stars if no shorter one") and screen.contains("q quit")
@@ -615,14 +554,14 @@ test "the page fits the smallest terminal that any level needs, and says how sta
 
 test "a wider terminal shows the same page" {
   var game = Game()
-  _ = game.resize(each(82, 200), 18)
+  _ = game.resize_and_draw(each(82, 200), 18)
   expect level_lines(game.press("\t")) == level_lines(screen_after("\t"))
 }
 
 test "the player is told when the mole may have crossed its tunnel" {
   level = each(1..=last_level)
   var game = Game(level)
-  screen = game.press("")
+  screen = game.draw()
   expect screen.contains("crossed its own tunnel") == (level >= 4)
   expect screen.contains("q quit") and not screen.contains("…")
 }
@@ -630,23 +569,18 @@ test "the player is told when the mole may have crossed its tunnel" {
 test "a terminal that's too small says so, and the game carries on when it's larger" {
   var game = Game()
   _ = game.press("aw")
-  game.set_size(each((79, 24), (80, 17)))
-  expect game.press("").trim() == "Make the terminal at least 80 by 18, or press q to quit."
-  game.set_size((80, 24))
-  expect game.press("") == screen_after("aw")
-}
-
-fn Game.resize(edit self, columns: Int, rows: Int) -> Text {
-  @set_size((columns, rows))
-  @press("")
+  game.resize_without_drawing(each((79, 24), (80, 17)))
+  expect game.draw().trim() == "Make the terminal at least 80 by 18, or press q to quit."
+  game.resize_without_drawing((80, 24))
+  expect game.draw() == screen_after("aw")
 }
 
 test "keys do nothing while the terminal is too narrow, and aren't kept for later" {
   var game = Game()
   before = game.press("{left}{up}")
-  message = game.resize(60, 24)
+  message = game.resize_and_draw(60, 24)
   for key in ["d", backspace, "u", "c", " ", "h", "\r", "n"] { expect game.press(key) == message }
-  expect game.resize(80, 24) == before
+  expect game.resize_and_draw(80, 24) == before
   expect before.contains("seed 1\n") and before.contains("Pieces 2/4    ← ↑ · ·\n\n")
   expect game.press("{right}{up}").contains("Solved!")
 }
@@ -654,9 +588,9 @@ test "keys do nothing while the terminal is too narrow, and aren't kept for late
 test "Enter doesn't leave a solved trench while the terminal is too short" {
   var game = Game()
   _ = game.press("{left}{up}{right}{up}")
-  _ = game.resize(80, 17)
+  _ = game.resize_and_draw(80, 17)
   _ = game.press("\r")
-  screen = game.resize(80, 18)
+  screen = game.resize_and_draw(80, 18)
   expect screen.contains("Level 1 of 8") and screen.contains("Solved!")
   expect game.press("\r").contains("Level 2 of 8")
 }
@@ -664,9 +598,9 @@ test "Enter doesn't leave a solved trench while the terminal is too short" {
 test "keys that are typed behind Enter count only if the deeper trench fits" {
   keys = "dssaaww\rwh"
   var short = Game(2)
-  _ = short.resize(80, 18)
+  _ = short.resize_and_draw(80, 18)
   expect short.press(keys).trim() == "Make the terminal at least 80 by 20, or press q to quit."
-  waited = short.resize(80, 20)
+  waited = short.resize_and_draw(80, 20)
   expect waited.contains("Level 3 of 8, seed 1\n") and waited.contains("Pieces 0/11")
   expect not waited.contains("Paw prints")
 
@@ -680,9 +614,9 @@ test "a replay stands still while the terminal is too small, and goes on from th
   var game = Game()
   _ = game.press("awdw ")
   expect game.wait(replay_beat).contains("Undoing your tunnel: 1 of 4")
-  _ = game.resize(60, 24)
+  _ = game.resize_and_draw(60, 24)
   for _ in 0..50 { _ = game.wait(100ms) }
-  var screen = game.resize(80, 24)
+  var screen = game.resize_and_draw(80, 24)
   for done in 1..4 {
     expect screen.contains("Undoing your tunnel: {done} of 4")
     screen = game.wait(replay_beat)
@@ -693,7 +627,7 @@ test "a replay stands still while the terminal is too small, and goes on from th
 
 test "q quits whatever is going on, even if the terminal is too small" {
   var game = Game()
-  game.set_size(each((80, 24), (40, 10)))
+  game.resize_without_drawing(each((80, 24), (40, 10)))
   _ = game.press(each("", "aw", "aw ", "h", "awdw", "awdw\r", "n", "awuc", "\t"))
   expect not game.session.has_quit()
   _ = game.press("q")
@@ -706,7 +640,7 @@ test "a screen of any size shows all of the page or none of it" (
   rows: u8,
 ) {
   var game = Game(level)
-  game.set_size((Int(columns), Int(rows)))
+  game.resize_without_drawing((Int(columns), Int(rows)))
   screen = game.press("h")
   depth = game.app.attempt.trench.muddled.depth
   fits = columns >= 80 and rows >= 12 + 2 * depth
@@ -725,7 +659,7 @@ fn drawn_contents(screen: Str) -> List<Int> {
 test "no keys add or lose a find on the screen" (level: Level, choices: List<u8>) {
   keys = "wasdwasdwasduc h"
   var game = Game(level)
-  contents = drawn_contents(game.press(""))
+  contents = drawn_contents(game.draw())
   for choice in choices.first_items(40) {
     _ = game.press("{Char(keys[Int(choice) % keys.size])}")
     screen = game.wait(replay_beat / 2)
@@ -840,7 +774,7 @@ fn Game.press_with(edit self, edit model: Model, keys: Str) {
 }
 
 fn Game.resize_with(edit self, edit model: Model, columns: Int, rows: Int) {
-  @set_size((columns, rows))
+  @resize_without_drawing((columns, rows))
   (model.columns, model.rows) = (columns, rows)
 }
 
@@ -877,7 +811,7 @@ test "the screen agrees with a plain model, whatever the player does" (
   game.press_with(edit model, "")
   for action in actions {
     keys: Text = match action {
-      :lay(direction) => copy "wsad"[Int(direction)..=Int(direction)]
+      :lay(direction) => letters([direction])
       :lift => "u"
       :clear => "c"
       :replay => " "
@@ -899,8 +833,8 @@ test "the screen agrees with a plain model, whatever the player does" (
         ""
       }
       :shrink => {
-        game.set_size((40, 10))
-        expect game.press("").contains("Make the terminal")
+        game.resize_without_drawing((40, 10))
+        expect game.draw().contains("Make the terminal")
         game.resize_with(edit model, 80, 24)
         ""
       }
@@ -950,7 +884,7 @@ test "nothing in a game changes while it can't be seen" (
   before = game.app
 
   // The time and the keys may arrive before anything has been drawn at the new size.
-  game.set_size((Int(columns), Int(rows)))
+  game.resize_without_drawing((Int(columns), Int(rows)))
   game.session.advance(Duration.from_ms(waited_ms))
   for keys in [typed[..], "\r", " ", "h", up, down, left, right, backspace, "c", "n", "\t", "1"] {
     screen = game.press(keys)
@@ -958,7 +892,7 @@ test "nothing in a game changes while it can't be seen" (
     expect game.app == before
   }
 
-  _ = game.resize(80, 24)
+  _ = game.resize_and_draw(80, 24)
   expect game.app == before
 }
 

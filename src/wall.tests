@@ -1,4 +1,4 @@
-import ./sketch { sketch }
+import ./helpers/sketch { sketch }
 
 fn small_wall() -> Wall { Wall.undisturbed(3, [Place { column: 2, row: 1 }], 1) }
 

@@ -1,5 +1,5 @@
 // Writes walls as text, so that a test can be read at a glance.
-import ./wall { Direction, Wall, width }
+import ../wall { Direction, Wall, width }
 
 // Gives each find as its layer's number, a stone as # and the mole as m, with a space between rows.
 pub fn sketch(wall: Wall) -> Text {
@@ -21,3 +21,13 @@ pub fn steps(letters: Str) -> List<Direction> {
     Direction.all.first_where(each => each.name[0] == letter) else panic("it isn't a direction")
   })
 }
+
+table letter(direction: Direction) -> Char {
+  :up    => 'w'
+  :down  => 's'
+  :left  => 'a'
+  :right => 'd'
+}
+
+// Writes a route as the keys that lay it.
+pub fn letters(route: [Direction]) -> Text { route.map(step => "{letter(step)}").join("") }

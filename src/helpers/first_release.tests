@@ -1,6 +1,6 @@
 // A notebook's file, byte for byte as the first release wrote it.
 import codec
-import ./notebook_format { signature }
+import ../notebook_format { signature }
 
 // Level 1 has three stars and a hint, and the player is two pieces into level 2.
 pub fn first_release_file() -> List<u8> {
