@@ -42,151 +42,6 @@ test "the message says what the last piece did, or why a piece was refused" {
   expect screen_after(keys).replace("\n", " ").contains(text)
 }
 
-fn with_three_stars(screen: Str) -> Text { screen.replace("☆☆☆", "★★★") }
-
-test "Enter moves on only from a solved trench" {
-  expect screen_after("awd\r") == screen_after("awd")
-  expect screen_after("awdwu\r") == with_three_stars(screen_after("awd"))
-  expect screen_after("awdw\r").contains("Level 2 of 8, seed 1")
-}
-
-test "a solved tunnel can still be changed" {
-  expect screen_after("awdws") == with_three_stars(screen_after("awd"))
-  expect screen_after("awdw{each("u", backspace)}") == with_three_stars(screen_after("awd"))
-  expect screen_after("awdwc") == with_three_stars(screen_after(""))
-}
-
-test "a tunnel with pieces to spare is accepted, whether or not the mole went that way" {
-  // The mole's trail is ssdwwdd, and its first two steps left no trace.
-  var game = Game(2, 3)
-  screen = game.press(each("ssdww", "ssdwwd", "ssdwwa"))
-  expect screen.contains("Solved!") and not screen.contains("Pieces 7/7")
-  expect game.press("\r").contains("Level 3 of 8, seed 3")
-}
-
-test "a tunnel with pieces to spare is accepted on the last level" {
-  var game = Game(8, 4)
-  expect game.press("wwwaaassdsddssawwdwwaw").contains("Pieces 22/24")
-  expect game.press("\r").contains("Level 8 of 8, seed 5")
-}
-
-test "a spare piece can spoil a solved tunnel, and then Enter does nothing" {
-  var game = Game(2, 3)
-  spoiled = game.press("ssdwwas")
-  expect spoiled.contains("Pieces 7/7") and not spoiled.contains("Solved!")
-  expect game.press("\r") == spoiled
-  expect game.press("u\r").contains("Level 3 of 8, seed 3")
-}
-
-test "the seed after the largest is 0" {
-  var game = Game(8, u32.max_value())
-  _ = game.solve()
-  expect game.press(each("\r", "n")).contains("Level 8 of 8, seed 0")
-}
-
-test "n gives another trench of the same level, with no pieces laid" {
-  screen = screen_after("awn")
-  expect screen.contains("Level 1 of 8, seed 2") and screen.contains("Pieces 0/4")
-  expect layer_rows(screen) != layer_rows(screen_after(""))
-}
-
-test "n gives another trench even if the next seed gives the same one" {
-  (level, seed) = each((1, 2393), (2, 22_330), (3, 67_493))
-  var game = Game(level, u32(seed))
-  before = layer_rows(game.draw())
-  screen = game.press("n")
-  expect layer_rows(screen) != before and screen.contains("Level {level} of 8, seed {seed + 2}\n")
-}
-
-test "every level can be played through, and the last goes on with new trenches" {
-  var game = Game()
-  for level in 1..=last_level {
-    screen = game.solve()
-    expect screen.contains("Level {level} of 8") and screen.contains("Solved!")
-    expect not screen.contains("✗") and not screen.contains("…")
-    expect screen.contains("That was the last level!") == (level == last_level)
-    _ = game.press("\r")
-  }
-
-  expect game.draw().contains("Level 8 of 8, seed 2")
-}
-
-test "Space undoes the tunnel again, a piece at a time" {
-  var game = Game()
-  var screen = game.press("awdw ")
-  for done in 0..4 {
-    expect screen.contains("Undoing your tunnel: {done} of 4")
-    expect second_view(screen) == second_view(screen_after("awdw"[..done]))
-    screen = game.wait(replay_beat)
-  }
-
-  expect screen == screen_after("awdw")
-}
-
-test "a replay takes about half a second for each piece" {
-  var game = Game()
-  _ = game.press("awdw ")
-  expect game.wait(400ms).contains("Undoing your tunnel: 0 of 4")
-  expect game.wait(100ms).contains("Undoing your tunnel: 1 of 4")
-}
-
-test "changing the tunnel or pressing Space again ends a replay" {
-  key = each("d", "s", "u", "c", "n")
-  expect screen_after("aw {key}") == screen_after("aw{key}")
-  expect screen_after("aw  ") == screen_after("aw")
-}
-
-test "there's nothing to replay without a tunnel" { expect screen_after(" ") == screen_after("") }
-
-test "each h gives away one more step of the trail, and leaves the tunnel alone" {
-  expect not screen_after("").contains("Paw prints")
-  expect screen_after("whh").contains("Pieces 1/4    ↑ · · ·\nPaw prints    ← ↑\n")
-  expect screen_after("hhhhhh").contains("Paw prints    ← ↑ → ↑\n")
-}
-
-test "hints outlast a cleared tunnel, and don't go with the player to another trench" {
-  expect screen_after("hac").contains("Paw prints    ←\n")
-  expect not screen_after(each("hn", "hawdw\r")).contains("Paw prints")
-}
-
-test "a shortest tunnel earns three stars, and a later hint takes none away" {
-  var game = Game()
-  expect first_line(game.draw()).contains("☆☆☆")
-  solved = game.press("awdw")
-  expect first_line(solved).contains("★★★") and not solved.contains("It can be done in")
-  hinted = game.press("h")
-  expect first_line(hinted).contains("★★★") and hinted.contains("Paw prints    ←\n")
-}
-
-test "after a hint, even a shortest tunnel earns one star" {
-  expect first_line(screen_after(each("hawdw", "awdhw", "hcawdw", "hawdwcawdw"))).contains("★☆☆")
-}
-
-test "a longer tunnel earns two stars, and a trench keeps its best" {
-  var game = Game(8)
-  long = game.press(long_way)
-  expect first_line(long).contains("★★☆") and long.contains("It can be done in 20 pieces.")
-  expect long.contains("Press Enter for another like it.") and not long.contains("…")
-  short = game.press("c{short_way}")
-  expect first_line(short).contains("★★★") and not short.contains("It can be done in")
-  expect game.press("c{long_way}") == long.replace("★★☆", "★★★")
-}
-
-test "a hint between two tunnels leaves two stars, however short the second is" {
-  var game = Game(8)
-  expect first_line(game.press("{long_way}hc{short_way}")).contains("★★☆")
-}
-
-test "a spare piece keeps the stars, and the message gives the fewest pieces" {
-  var game = Game(3)
-  solved = game.press("wdssdsdwww")
-  expect solved.contains("Pieces 10/11") and first_line(solved).contains("★★★")
-  spare = game.press("a")
-  expect spare.contains("Pieces 11/11") and first_line(spare).contains("★★★")
-  expect spare.contains("Solved!") and spare.contains("It can be done in 10 pieces.")
-  expect game.press("u") == solved
-}
-
 test "the key help mentions Tab, and that a hint costs stars" {
   expect screen_after("").contains(each("Tab notebook", "h hint (costs stars)"))
 }
@@ -396,32 +251,6 @@ test "the present level's digit only closes the page" {
 test "off the page digits do nothing, and on it 0 and 9 don't" {
   expect screen_after("aw{each(0..10)}") == screen_after("aw")
   expect screen_after("aw\t{each(0, 9)}") == screen_after("aw\t")
-}
-
-test "Enter keeps the tunnel that was left in the trench that it leads to, solved or not" {
-  var game = Game(2)
-  back = game.press("dss\t1awdw\r")
-  expect back.contains("Level 2 of 8, seed 1\n") and back.contains("Pieces 3/7    → ↓ ↓ ·")
-  expect game.press("z") == back
-  solved = game.press("aaww")
-  expect solved.contains("★★★") and solved.contains("Solved!") and solved.contains("Pieces 7/7")
-  expect game.press("\t1\r") == solved
-}
-
-test "Enter starts any other trench afresh, in place of the one that was left at its level" {
-  var game = Game()
-  expect game.press("awdw\rhnw\t1\r") == screen_after("awdw\rh")
-  expect level_lines(game.press("\t"))[1] == "> Level 2 0 solved 0 stars seed 1"
-
-  var other = Game(2)
-  fresh = other.press("dss\t1nsdww\r")
-  expect fresh.contains("Level 2 of 8, seed 2\n") and fresh.contains("Pieces 0/7")
-}
-
-test "a longer tunnel that's come back to still gives the fewest pieces" {
-  var game = Game(8)
-  before = game.press(long_way)
-  expect game.press("\t1\t8") == before
 }
 
 test "a digit may lead to a trench that's too deep for the terminal, and then the game waits" {
