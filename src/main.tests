@@ -4,6 +4,7 @@ import system { FakeDisk, FakeEnv, FakeLog, FakeStdin, FakeStdout }
 import unix { FakeTerminal }
 import extra/tui
 import ./app { app_at }
+import ./helpers/sketch { steps }
 import ./notebook_format
 import ./wall { Direction }
 
@@ -221,7 +222,7 @@ test "a key that's split anywhere makes its own move or none, and the next lette
   expect main() == 0
 
   var unmoved = app_at(8, 1)
-  for step in [Direction.up, :up, :up, :right, :down, :down, :right] { unmoved.extend(step) }
+  for step in steps("wwwdssd") { unmoved.extend(step) }
   unmoved.give_hint()
   var moved = copy unmoved
   if direction is some(step) { moved.extend(step) }

@@ -6,10 +6,10 @@ import ./helpers/sketch { steps }
 // Level 1 has three stars and a hint, and the player is two pieces into level 2.
 fn played() -> Notebook {
   var app = app_at(1, 1)
-  for direction in steps("luru") { app.extend(direction) }
+  for direction in steps("awdw") { app.extend(direction) }
   app.give_hint()
   app.advance()
-  for direction in steps("rd") { app.extend(direction) }
+  for direction in steps("ds") { app.extend(direction) }
   app.notebook
 }
 
@@ -61,10 +61,10 @@ fn with_hints(hints: Size) -> Forged {
 }
 
 test "a notebook that no game could have written is damaged, even if its checksum is right" {
-  expect refusal(each(with_tunnel(1, "urrr"), with_hints(4)).contents()) is none
+  expect refusal(each(with_tunnel(1, "wddd"), with_hints(4)).contents()) is none
   forged = each(
-    with_tunnel(1, "rr"),
-    with_tunnel(1, "urrrr"),
+    with_tunnel(1, "dd"),
+    with_tunnel(1, "wdddd"),
     with_tunnel(9, ""),
     with_hints(5),
     Forged { present_level: 1 },

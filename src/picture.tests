@@ -17,7 +17,7 @@ fn drawing(wall: Wall, tunnel: Str) -> List<Text> {
 }
 
 test "a piece joins the square that it starts from to the next, in each direction" {
-  expect drawing(open_wall(), "ldrrruul") == [
+  expect drawing(open_wall(), "asdddwwa") == [
     "",
     "  ☼    ☼    ☼   ↓Ω↓ [ ☼━]━━☼    ☼",
     "                           ┃",

@@ -4,18 +4,18 @@ import ./wall { Place }
 fn small_wall() -> Wall { Wall.undisturbed(3, [Place { column: 2, row: 1 }], 1) }
 
 test "a trench has the muddled wall, a limit and the way back" {
-  trench = Trench.dig(small_wall(), steps("ddrru")) else panic("the journey is legal")
+  trench = Trench.dig(small_wall(), steps("ssddw")) else panic("the journey is legal")
   expect sketch(trench.muddled) == "0100000 12#m111 2221222"
-  expect trench.limit() == 5 and trench.trail() == steps("dlluu")
+  expect trench.limit() == 5 and trench.trail() == steps("saaww")
 }
 
-test "a blocked journey makes no trench" { expect Trench.dig(small_wall(), steps("dr")) is none }
+test "a blocked journey makes no trench" { expect Trench.dig(small_wall(), steps("sd")) is none }
 
 test "a journey that leaves the layers in order makes no trench" {
-  expect Trench.dig(small_wall(), steps(each("", "rr", "du"))) is none
+  expect Trench.dig(small_wall(), steps(each("", "dd", "sw"))) is none
 }
 
 test "a wall that's already muddled makes no trench" {
-  muddled = follow(small_wall(), steps("d")) else panic("the step is legal")
-  expect Trench.dig(muddled, steps("d")) is none
+  muddled = follow(small_wall(), steps("s")) else panic("the step is legal")
+  expect Trench.dig(muddled, steps("s")) is none
 }

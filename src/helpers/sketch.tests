@@ -1,4 +1,4 @@
-// Writes walls as text, so that a test can be read at a glance.
+// Writes walls and routes as text, so that a test can be read at a glance.
 import ../wall { Direction, Wall, width }
 
 // Gives each find as its layer's number, a stone as # and the mole as m, with a space between rows.
@@ -15,13 +15,7 @@ pub fn sketch(wall: Wall) -> Text {
   rows.join(" ")
 }
 
-// Reads a route such as "ddlu", by each direction's first letter.
-pub fn steps(letters: Str) -> List<Direction> {
-  letters.bytes.map(letter => {
-    Direction.all.first_where(each => each.name[0] == letter) else panic("it isn't a direction")
-  })
-}
-
+// Every test writes a route as the keys that lay it.
 table letter(direction: Direction) -> Char {
   :up    => 'w'
   :down  => 's'
@@ -29,5 +23,11 @@ table letter(direction: Direction) -> Char {
   :right => 'd'
 }
 
-// Writes a route as the keys that lay it.
 pub fn letters(route: [Direction]) -> Text { route.map(step => "{letter(step)}").join("") }
+
+// Reads a route such as "ssaw".
+pub fn steps(keys: Str) -> List<Direction> {
+  keys.char_list().map(key => {
+    Direction.all.first_where(each => letter(each) == key) else panic("it isn't a direction")
+  })
+}
