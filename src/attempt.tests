@@ -1,10 +1,7 @@
-import ./helpers/sketch { sketch, steps }
-import ./wall { Place }
-
-const stones = [Place { column: 2, row: 1 }]
+import ./helpers/sketch { sketch, small_wall, steps }
 
 fn trench_after(journey: Str) -> Trench {
-  Trench.dig(Wall.undisturbed(3, stones, 1), steps(journey)) else panic("the journey is legal")
+  Trench.dig(small_wall(), steps(journey)) else panic("the journey is legal")
 }
 
 // 0100000

@@ -1,10 +1,4 @@
-import ./helpers/sketch { sketch, steps }
-import ./wall { Place }
-
-// 0m00000
-// 11#1111
-// 2222222
-fn small_wall() -> Wall { Wall.undisturbed(3, [Place { column: 2, row: 1 }], 1) }
+import ./helpers/sketch { sketch, small_wall, steps }
 
 fn after(letters: Str) -> Text? {
   follow(small_wall(), steps(letters)).map(wall => sketch(wall))

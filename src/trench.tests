@@ -1,7 +1,4 @@
-import ./helpers/sketch { sketch, steps }
-import ./wall { Place }
-
-fn small_wall() -> Wall { Wall.undisturbed(3, [Place { column: 2, row: 1 }], 1) }
+import ./helpers/sketch { sketch, small_wall, steps }
 
 test "a trench has the muddled wall, a limit and the way back" {
   trench = Trench.dig(small_wall(), steps("ssddw")) else panic("the journey is legal")

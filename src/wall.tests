@@ -1,6 +1,4 @@
-import ./helpers/sketch { sketch }
-
-fn small_wall() -> Wall { Wall.undisturbed(3, [Place { column: 2, row: 1 }], 1) }
+import ./helpers/sketch { sketch, small_wall }
 
 test "an undisturbed wall has every find in its own layer" {
   expect sketch(small_wall()) == "0m00000 11#1111 2222222"

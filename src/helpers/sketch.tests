@@ -1,5 +1,5 @@
 // Writes walls and routes as text, so that a test can be read at a glance.
-import ../wall { Direction, Wall, width }
+import ../wall { Direction, Place, Wall, width }
 
 // Gives each find as its layer's number, a stone as # and the mole as m, with a space between rows.
 pub fn sketch(wall: Wall) -> Text {
@@ -14,6 +14,11 @@ pub fn sketch(wall: Wall) -> Text {
   )
   rows.join(" ")
 }
+
+// 0m00000
+// 11#1111
+// 2222222
+pub fn small_wall() -> Wall { Wall.undisturbed(3, [Place { column: 2, row: 1 }], 1) }
 
 // Every test writes a route as the keys that lay it.
 table letter(direction: Direction) -> Char {
