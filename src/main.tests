@@ -5,6 +5,7 @@ import unix { FakeTerminal }
 import extra/tui
 import ./app { app_at }
 import ./helpers/sketch { steps }
+import ./helpers/terminal_output { frame_of, leave_full_screen }
 import ./notebook_format
 import ./wall { Direction }
 
@@ -66,16 +67,6 @@ test "a level or a seed that's out of range is refused" {
   expect main() == 2
 }
 
-// Returns what a terminal of 80 by 24 showed just before the program left its full screen.
-fn last_frame() -> tui.Frame { frame_before_leaving(Stdout.out) }
-
-fn frame_before_leaving(output: [u8]) -> tui.Frame {
-  (drawn, _) = output.cut_bytes("\x1b[?1049l")
-  var pane = tui.Pane.new(80, 24, 0)
-  _ = pane.push(drawn)
-  pane.frame(0)
-}
-
 test "the game goes by the terminal's size, even before the signal that it has changed" {
   run_as_written()
   Env.arguments = ["--seed", "1"]
@@ -87,7 +78,7 @@ test "the game goes by the terminal's size, even before the signal that it has c
   Signals.after(4s, :winch)
   Stdin.after(4200ms, "q")
   expect main() == 0
-  screen = last_frame().text()
+  screen = frame_of(Stdout.out).text()
   expect screen.contains("seed 1\n") and screen.contains("Undoing your tunnel: 0 of 2")
   expect not screen.contains("Paw prints")
 }
@@ -98,7 +89,7 @@ test "q, Q and Ctrl-C work while the terminal is too small" {
   (key, status) = each(("q", 0), ("Q", 0), ("\x03", 130))
   Stdin.after(1s, key)
   expect Int(main()) == status and Terminal.mode is :normal
-  expect last_frame().text().contains("Make the terminal at least 80 by 18")
+  expect frame_of(Stdout.out).text().contains("Make the terminal at least 80 by 18")
 }
 
 test "Ctrl-Z takes nothing back, and leaves the chance" {
@@ -111,8 +102,9 @@ test "Ctrl-Z takes nothing back, and leaves the chance" {
   expect main() == 0
 
   // The game left its full screen once already, when it was suspended.
-  (_, some(resumed)) = Stdout.out.cut_bytes("\x1b[?1049l") else panic("it never left the screen")
-  expect frame_before_leaving(resumed).text().contains(shown)
+  (_, some(resumed)) =
+    Stdout.out.cut_bytes(leave_full_screen) else panic("it never left the screen")
+  expect frame_of(resumed).text().contains(shown)
 }
 
 // Lists the color behind each cell in a row.
@@ -129,7 +121,7 @@ test "both views have six colors of earth, with 16 colors, 256 or true color" {
   Stdin.after(1s, "q")
   expect main() == 0
 
-  rows = last_frame().runs().filter(row => row.any(run => run.text is "✓" | "✗"))
+  rows = frame_of(Stdout.out).runs().filter(row => row.any(run => run.text is "✓" | "✗"))
   for column in [0, 45] {
     expect Set.of(rows.map(row => backgrounds(row)[column])).size == 6
   }
@@ -174,7 +166,7 @@ test "the seed is random only if none is given, at a level that the player has n
 
   Env.arguments = arguments.words().map(word => copy word)
   Stdin.after(1s, "q")
-  expect main() == 0 and last_frame().text().contains(title)
+  expect main() == 0 and frame_of(Stdout.out).text().contains(title)
 }
 
 test "a game that can't use the terminal moves no bookmark" {

@@ -1,18 +1,13 @@
 // Whole games, each a process with a terminal of its own, on one simulated machine.
-import extra/tui
 import server/scenarios {
   HostProcess, becomes_true, main_host, power_loss, read_file, read_file_bytes, remove_file,
   run_command, start_command, wait, write_file,
 }
 import ./helpers/first_release { first_release_file }
+import ./helpers/terminal_output { frame_of }
 import ./main
 
-fn screen(game: HostProcess) -> Text {
-  var pane = tui.Pane.new(80, 24, 0)
-  (drawn, _) = game.terminal_output().cut_text("\x1b[?1049l")
-  _ = pane.push(drawn.bytes)
-  pane.frame(0).text()
-}
+fn screen(game: HostProcess) -> Text { frame_of(game.terminal_output().bytes).text() }
 
 // Types the keys, and waits for the screen to show the text.
 fn press(game: HostProcess, keys: Str, awaited: Str) {
