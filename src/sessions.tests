@@ -1,54 +1,32 @@
 // Whole games, each a process with a terminal of its own, on one simulated machine.
 import server/scenarios {
   HostProcess, becomes_true, main_host, power_loss, read_file, read_file_bytes, remove_file,
-  run_command, start_command, wait, write_file,
+  run_command, wait, write_file,
 }
 import ./helpers/first_release { first_release_file }
-import ./helpers/terminal_output { frame_of }
+import ./helpers/game { long_way, short_way }
+import ./helpers/session { Stop, launch, press, quit, screen, start_game, stop, wait_for }
 import ./main
-
-fn screen(game: HostProcess) -> Text { frame_of(game.terminal_output().bytes).text() }
-
-// Types the keys, and waits for the screen to show the text.
-fn press(game: HostProcess, keys: Str, awaited: Str) {
-  game.type_text(keys)
-  expect becomes_true(1s, () => screen(game).contains(awaited))
-}
-
-fn launch(options: Str = "") -> HostProcess {
-  start_command("--notebook book {options}", has_terminal: true)
-}
-
-fn start_game(options: Str = "") -> HostProcess {
-  game = launch(options)
-  press(game, "", "Pieces")
-  game
-}
-
-fn quit(game: HostProcess) {
-  game.type_text("q")
-  expect game.wait_for_exit(1s) == 0
-}
 
 test "the message says when a find moves closer to its own layer" with scenarios {
   scenarios.run(main.main, autostart: false, () => {
     game = start_game("--level 8 --seed 1")
     press(game, "wwds", "Pieces 4/24")
-    press(game, "", "The Tudor horseshoe moves closer to its own layer.")
+    wait_for(game, "The Tudor horseshoe moves closer to its own layer.")
   })
 }
 
 test "a longer tunnel is still solved in the next game, and Enter goes on" with scenarios {
   scenarios.run(main.main, autostart: false, () => {
     first = start_game("--level 8 --seed 1")
-    press(first, "wwwdssawwdwasdsasddwwddw", "Solved!")
+    press(first, long_way, "Solved!")
     quit(first)
 
     second = start_game("--level 8")
-    press(second, "", "★★☆  Level 8 of 8, seed 1\n")
-    press(second, "", "Solved! Every find is back in its own layer. It can be done in 20 pieces.")
+    wait_for(second, "★★☆  Level 8 of 8, seed 1\n")
+    wait_for(second, "Solved! Every find is back in its own layer. It can be done in 20 pieces.")
     press(second, "\r", "Level 8 of 8, seed 2\n")
-    press(second, "", "Pieces 0/24")
+    wait_for(second, "Pieces 0/24")
   })
 }
 
@@ -61,7 +39,7 @@ test "Enter comes back to a tunnel and its paw print, which z can't take back" w
     expect screen(game).contains("Level 2 of 8, seed 1\n")
     expect screen(game).contains("Pieces 3/7    → ↓ ↓ · · · ·\nPaw prints    →\n")
     press(game, "aaww", "Solved!")
-    press(game, "", "★☆☆")
+    wait_for(game, "★☆☆")
   })
 }
 
@@ -72,26 +50,9 @@ test "paw prints are still there in the next game, and still cost stars" with sc
     quit(first)
 
     second = start_game("--level 1 --seed 1")
-    press(second, "", "Paw prints    ←\n")
+    wait_for(second, "Paw prints    ←\n")
     press(second, "awdw", "★☆☆")
   })
-}
-
-type Stop = quit | ctrl_c | closed_terminal | end_of_input | int | term | kill | power_cut
-
-fn stop(game: HostProcess, how: Stop) {
-  match how {
-    :quit => game.type_text("q")
-    :ctrl_c => game.type_text("\x03")
-    :closed_terminal => game.signal(:hup)
-    :end_of_input => game.close_input()
-    :int => game.signal(:int)
-    :term => game.signal(:term)
-    :kill => game.signal(:kill)
-    :power_cut => power_loss()
-  }
-
-  expect game.wait_for_exit(1s) is not none
 }
 
 test "however a game is stopped, the next opens where it was" with scenarios {
@@ -102,11 +63,11 @@ test "however a game is stopped, the next opens where it was" with scenarios {
     stop(first, how)
 
     second = start_game()
-    press(second, "", "☆☆☆  Level 2 of 8, seed 1\n")
-    press(second, "", "Pieces 3/7    → ↓ ↓ ·")
+    wait_for(second, "☆☆☆  Level 2 of 8, seed 1\n")
+    wait_for(second, "Pieces 3/7    → ↓ ↓ ·")
     press(second, "aaww", "★★★")
     press(second, "\t1", "★★★  Level 1 of 8, seed 1\n")
-    press(second, "", "Pieces 4/4    ← ↑ → ↑\n")
+    wait_for(second, "Pieces 4/4    ← ↑ → ↑\n")
   })
 }
 
@@ -119,8 +80,8 @@ test "a trench that z gave back is saved, however the game is stopped" with scen
     stop(first, how)
 
     second = start_game()
-    press(second, "", "Level 1 of 8, seed 1\n")
-    press(second, "", "Pieces 2/4    ← ↑ ·")
+    wait_for(second, "Level 1 of 8, seed 1\n")
+    wait_for(second, "Pieces 2/4    ← ↑ ·")
   })
 }
 
@@ -132,7 +93,7 @@ test "a paw print that z took back is gone in the next game, where h shows it" w
     quit(first)
 
     second = start_game()
-    press(second, "", "Paw prints    → ↓\n")
+    wait_for(second, "Paw prints    → ↓\n")
     press(second, "h", "Paw prints    → ↓ ↓\n")
   })
 }
@@ -153,9 +114,9 @@ test "a game opens the first release's notebook with all that's in it" with scen
   scenarios.run(main.main, autostart: false, () => {
     write_file("book", first_release_file())
     game = start_game()
-    press(game, "", "Pieces 2/7    → ↓ ·")
+    wait_for(game, "Pieces 2/7    → ↓ ·")
     press(game, "\t1", "★★★  Level 1 of 8, seed 1\n")
-    press(game, "", "Pieces 4/4    ← ↑ → ↑\nPaw prints    ←\n")
+    wait_for(game, "Pieces 4/4    ← ↑ → ↑\nPaw prints    ←\n")
   })
 }
 
@@ -179,7 +140,7 @@ test "a replay and an open page aren't kept" with scenarios {
     first = start_game("--seed 1")
     press(first, "aw{key}", shown)
     quit(first)
-    press(start_game(), "", "With your tunnel undone")
+    wait_for(start_game(), "With your tunnel undone")
   })
 }
 
@@ -231,7 +192,7 @@ test "a second game is refused until the first has quit" with scenarios {
     expect second.exit_code == 1 and second.stderr == "mole: book is in use by another game\n"
     press(first, "dw", "★★★")
     quit(first)
-    press(start_game(), "", "★★★  Level 1 of 8, seed 1\n")
+    wait_for(start_game(), "★★★  Level 1 of 8, seed 1\n")
   })
 }
 
@@ -257,13 +218,13 @@ test "every screen says Not saved until a save works, which takes no key" with s
     press(game, "\t", "Field notebook")
     expect screen(game).contains("q quit") and screen(game).contains("Not saved")
     game.resize(60, 24)
-    press(game, "", "Make the terminal")
+    wait_for(game, "Make the terminal")
     expect screen(game).contains("Not saved")
 
     main_host().set_disk_fault(:ok)
     expect becomes_true(2s, () => not screen(game).contains("Not saved"))
     stop(game, :kill)
-    press(start_game(), "", "★★★")
+    wait_for(start_game(), "★★★")
   })
 }
 
@@ -278,7 +239,7 @@ test "leaving tries a failed save once more, and says if that fails too" with sc
     expect game.stderr().contains("notebook wasn't saved") == not is_mended
 
     main_host().set_disk_fault(:ok)
-    press(start_game(), "", if is_mended { "Pieces 1/4" } else { "Pieces 0/4" })
+    wait_for(start_game(), if is_mended { "Pieces 1/4" } else { "Pieces 0/4" })
   })
 }
 
@@ -309,9 +270,8 @@ test "whatever fails, all that was shown opens again, unless it said Not saved" 
 
 // Another notebook, in which level 8 has three stars.
 fn backup() -> List<u8> {
-  game = start_command("--notebook backup --level 8 --seed 1", has_terminal: true)
-  press(game, "", "Pieces")
-  press(game, "wwwdssdwwasawdwdsddw", "★★★")
+  game = start_game("--level 8 --seed 1", notebook: "backup")
+  press(game, short_way, "★★★")
   quit(game)
   read_file_bytes("backup") else panic("the game made it")
 }
@@ -347,8 +307,8 @@ test "saving goes on once the last saved notebook is copied back" with scenarios
     press(game, "w", "Solved!")
     quit(game)
     next = start_game()
-    press(next, "", "★★★  Level 1 of 8, seed 1\n")
-    press(next, "", "Solved!")
+    wait_for(next, "★★★  Level 1 of 8, seed 1\n")
+    wait_for(next, "Solved!")
   })
 }
 
@@ -364,7 +324,7 @@ test "what z gave back is saved once another program's file is removed" with sce
     remove_file("book")
     expect becomes_true(2s, () => not screen(game).contains("Not saved"))
     stop(game, :kill)
-    press(start_game(), "", "Pieces 2/4    ← ↑ ·")
+    wait_for(start_game(), "Pieces 2/4    ← ↑ ·")
   })
 }
 
@@ -377,25 +337,34 @@ test "quitting makes a removed notebook again, with its stars" with scenarios {
     expect game.stderr() == "" and read_file_bytes("book") is not none
 
     next = start_game()
-    press(next, "", "★★★  Level 1 of 8, seed 1\n")
-    press(next, "", "Solved!")
+    wait_for(next, "★★★  Level 1 of 8, seed 1\n")
+    wait_for(next, "Solved!")
   })
 }
 
-type Meddling = nothing | remove | move_same | move_backup | copy_backup | copy_hello | empty
+// To replace the notebook is to remove its file and make another, which looks to the game as mv
+// does. To overwrite it is to write into the same file, as cp does.
+type Meddling =
+  | nothing
+  | remove
+  | replace_with_same
+  | replace_with_backup
+  | overwrite_with_backup
+  | overwrite_with_hello
+  | empty
 
-// Returns what's now in the notebook's place, if that's something other than the notebook.
+// Returns what the notebook's file now holds, if that's something other than the notebook.
 fn meddle(how: Meddling) -> List<u8>? {
   same = read_file_bytes("book") else panic("the game made it")
   foreign: List<u8>? = match how {
-    :nothing | :remove | :move_same => none
-    :move_backup | :copy_backup => backup()
-    :copy_hello => copy "hello".bytes
+    :nothing | :remove | :replace_with_same => none
+    :replace_with_backup | :overwrite_with_backup => backup()
+    :overwrite_with_hello => copy "hello".bytes
     :empty => List<u8>()
   }
 
-  if how is :remove | :move_same | :move_backup { remove_file("book") }
-  if how is :move_same { write_file("book", same) }
+  if how is :remove | :replace_with_same | :replace_with_backup { remove_file("book") }
+  if how is :replace_with_same { write_file("book", same) }
   if foreign is some(contents) { write_file("book", contents) }
   foreign
 }
@@ -423,15 +392,9 @@ test "a game that finishes leaves its stars in the file, or says that it couldn'
       expect read_file_bytes("book") == contents
     } else {
       expect game.stderr() == ""
-      press(start_game(), "", "★★★  Level 1 of 8, seed 1\n")
+      wait_for(start_game(), "★★★  Level 1 of 8, seed 1\n")
     }
   })
-}
-
-fn launch_at(columns: Int, rows: Int, options: Str) -> HostProcess {
-  game = launch(options)
-  game.resize(columns, rows)
-  game
 }
 
 test "options keep the tunnel in the trench that they name, and no other" with scenarios {
@@ -446,8 +409,8 @@ test "options keep the tunnel in the trench that they name, and no other" with s
       (80, 24, "--level 8 --seed 2", "Pieces 0/24"),
       (80, 24, "--level 8 --seed 1", "Pieces 0/24"),
     ] {
-      game = launch_at(columns, rows, options)
-      press(game, "", shown)
+      game = launch(options, size: (columns, rows))
+      wait_for(game, shown)
       quit(game)
     }
   })
@@ -456,13 +419,13 @@ test "options keep the tunnel in the trench that they name, and no other" with s
 test "--level or --seed alone leads back from a level that's too deep to show" with scenarios {
   options = each("--level 1", "--seed 1")
   scenarios.run(main.main, autostart: false, () => {
-    first = launch_at(80, 18, "--level 1 --seed 1")
+    first = launch("--level 1 --seed 1", size: (80, 18))
     press(first, "aw\t8", "Make the terminal at least 80 by 24")
     quit(first)
 
-    second = launch_at(80, 18, options)
-    press(second, "", "Level 1 of 8, seed 1\n")
-    press(second, "", "Pieces 2/4    ← ↑ ·")
+    second = launch(options, size: (80, 18))
+    wait_for(second, "Level 1 of 8, seed 1\n")
+    wait_for(second, "Pieces 2/4    ← ↑ ·")
   })
 }
 
