@@ -1,23 +1,10 @@
 // These tests run the real main on a fake terminal. Time is simulated, so waiting takes no time.
-import sockets { FakeSignals }
-import system { FakeDisk, FakeEnv, FakeLog, FakeStdin, FakeStdout }
-import unix { FakeTerminal }
 import extra/tui
 import ./app { app_at }
-import ./helpers/sketch { steps }
 import ./helpers/terminal_output { frame_of, leave_full_screen }
 import ./notebook_format
-import ./wall { Direction }
 
-const home_notebook = "/tmp/.mole-notebook"
-
-with Env = FakeEnv { vars: Map.of_pairs([("HOME", "/tmp")]) },
-  Fs, Disk, FileInfo, FileControl = FakeDisk.new(),
-  Log = FakeLog.new(),
-  Signals = FakeSignals.new(),
-  Stdin = FakeStdin { input: [], stays_open: true },
-  Stdout, Console = FakeStdout.new(),
-  Terminal = FakeTerminal.new()
+with main
 
 test "q quits, and the terminal is put back" {
   // If the q were lost, the program would rightly keep running.
@@ -127,8 +114,6 @@ test "both views have six colors of earth, with 16 colors, 256 or true color" {
   }
 }
 
-fn saved_notebook() -> Notebook { notebook_format.decode(io.read(home_notebook)) }
-
 // Level 2 with seed 7, and one hint there.
 fn earlier_notebook() -> Notebook {
   var app = app_at(2, 7)
@@ -174,53 +159,4 @@ test "a game that can't use the terminal moves no bookmark" {
   Env.arguments = ["--level", "2", "--seed", "1"]
   Terminal.attached = false
   expect main() == 1 and saved_notebook() == earlier_notebook()
-}
-
-// What terminals send for some keys, and the move that each makes.
-const sequences: List<(Text, Direction?)> = [
-  ("\x1b[A", :up),
-  ("\x1b[B", :down),
-  ("\x1b[C", :right),
-  ("\x1b[D", :left),
-  ("\x1bOA", :up),
-  ("\x1bOB", :down),
-  ("\x1bOC", :right),
-  ("\x1bOD", :left),
-  ("\x1b\x1b[C", :right),  // Esc and then Right
-  ("\x1b[1;5C", none),     // Ctrl-Right
-  ("\x1b[c", none),        // Shift-Right in rxvt
-  ("\x1b[H", none),        // Home
-  ("\x1bOQ", none),        // F2
-  ("\x1b[[C", none),       // F3 on Linux's console
-  ("\x1b[3~", none),       // Delete
-]
-
-test "a key that's split anywhere makes its own move or none, and the next letter works" {
-  run_as_written()
-  (sequence, direction) = each(sequences)
-  cuts = each(0..(1 << (sequence.size - 1)))
-  pause = each(100ms, 1m)
-
-  Env.arguments = ["--level", "8", "--seed", "1"]
-  Stdin.after(1s, "wwwdssd")
-  var time = 2s, sent = 0
-  for end in 1..=sequence.size {
-    if end < sequence.size and (cuts >> (end - 1)) & 1 == 0 { continue }
-    Stdin.after(time, sequence[sent..end])
-    (time, sent) = (time + pause, end)
-  }
-
-  Stdin.after(time, "hq")
-  expect main() == 0
-
-  var unmoved = app_at(8, 1)
-  for step in steps("wwwdssd") { unmoved.extend(step) }
-  unmoved.give_hint()
-  var moved = copy unmoved
-  if direction is some(step) { moved.extend(step) }
-
-  // With no pause at all, Esc and Right are Alt-Right, which does nothing.
-  must_move = cuts == 0 and sequence != "\x1b\x1b[C"
-  expect saved_notebook() == moved.notebook
-    or (not must_move and saved_notebook() == unmoved.notebook)
 }

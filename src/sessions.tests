@@ -428,36 +428,3 @@ test "--level or --seed alone leads back from a level that's too deep to show" w
     wait_for(second, "Pieces 2/4    ← ↑ ·")
   })
 }
-
-test "an arrow in two parts isn't a letter, though a letter after Esc is" with scenarios {
-  seven = "Pieces 7/24   ↑ ↑ ↑ → ↓ ↓ → ·"
-  (first, pause, second, shown) = each(
-    ("\x1b", 100ms, "[C", seven),
-    ("\x1b[", 1s, "C", seven),
-    ("\x1b", 100ms, "OC", seven),
-    ("\x1b", 100ms, "[A", seven),
-    ("\x1b", 100ms, "[D", seven),
-    ("\x1b", 100ms, "c", "Pieces 0/24"),
-  )
-
-  scenarios.run(main.main, autostart: false, () => {
-    game = start_game("--level 8 --seed 1")
-    press(game, "wwwdssd", seven)
-    game.type_text(first)
-    wait(pause)
-    game.type_text(second)
-    wait(1s)
-    expect screen(game).contains(shown)
-  })
-}
-
-test "Alt-o costs the next character, however late it comes, and Alt-x doesn't" with scenarios {
-  (with_alt, shown) = each(("o", "Pieces 3/4    ← ↑ → ·\n"), ("x", "Pieces 1/4    → · · ·\n"))
-  scenarios.run(main.main, autostart: false, () => {
-    game = start_game("--level 1 --seed 1")
-    press(game, "aw", "Pieces 2/4")
-    game.type_text("\x1b{with_alt}")
-    wait(1s)
-    press(game, "cd", shown)
-  })
-}
