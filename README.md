@@ -188,5 +188,5 @@ shortest tunnel always finishes.
 | picture.stet, view.stet, main.stet | The picture of a wall, the screen and its keys, and starting up |
 
 src/model.tests is the plain model, and src/sessions.tests runs whole games on a simulated machine.
-On the built program, test/run.stet plays all eight levels, and test/full_notebook.stet plays with
+On the built program, test/every_level.stet plays all eight levels, and test/full_notebook.stet plays with
 10,000 solved trenches and is killed. saved/ records the notebook's layout, for `stet accept`.

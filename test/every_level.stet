@@ -1,6 +1,5 @@
-// Types into the built program, and checks what it draws.
-// It plays every level, by asking for all of the hints and following them. So any seed will do,
-// and a failure prints the screen, which names the one that was drawn.
+// Plays every level of the built program, by asking for all of the hints and following them. So any
+// seed will do, and a failure prints the screen, which names the one that was drawn.
 import ./game { Game }
 
 table arrow_key(arrow: Char) -> Text? {
