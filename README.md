@@ -185,7 +185,10 @@ shortest tunnel always finishes.
 | app.stet | The state of a game: its level, replay, page, notebook and what `z` would put back |
 | app_claims.stet | Claims about several actions in a row. The game never calls it |
 | split_keys.stet | Ignoring the rest of a key that arrives in parts |
-| picture.stet, view.stet, main.stet | The picture of a wall, the screen and its keys, and starting up |
+| keys.stet | What each key does |
+| picture.stet, view.stet | The picture of a wall, and the screen around it |
+| play.stet | The order of keys, beats and drawing in each pass |
+| main.stet | The options, the terminal, and when the notebook is saved |
 
 src/model.tests is the plain model, and src/sessions.tests runs whole games on a simulated machine.
 On the built program, test/every_level.stet plays all eight levels, and test/full_notebook.stet plays with

@@ -11,6 +11,7 @@ import ./app { App }
 import ./levels { Level }
 import ./notebook { Notebook }
 import ./notebook_file { NotebookFile, OpenError }
+import ./play
 import ./view
 
 // Retrace the tunnel of a mole that has muddled the layers of a dig.
@@ -57,7 +58,7 @@ fn run_on_screen(edit app: App) -> ui.Ending {
   (ending, received) = terminal.full_screen(time_to_stop, screen => with ScreenIo = screen.io() {
     ui.run(edit app, (edit draft, edit provider) => with ui.View = edit provider {
       (columns, rows) = screen.size()
-      view.show(edit draft, columns, rows)
+      play.run_pass(edit draft, columns, rows)
 
       // Nothing is painted until this returns, so the screen is never ahead of the file.
       if not save(draft.notebook) { view.warn_not_saved() }

@@ -6,7 +6,7 @@ import ./helpers/sketch { letters }
 import ./levels { Level, last_level }
 import ./model { Model, has_tick }
 import ./picture
-import ./view { replay_beat }
+import ./play { replay_beat }
 import ./wall { Direction, Layer }
 
 // Reads the squares of the view that starts at this column, as a sketch.

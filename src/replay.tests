@@ -1,7 +1,7 @@
 // Watching the tunnel undone with Space.
 import ./helpers/game { Game, screen_after }
 import ./helpers/screen_text { second_view }
-import ./view { replay_beat }
+import ./play { replay_beat }
 
 test "Space undoes the tunnel again, a piece at a time" {
   var game = Game()

@@ -2,7 +2,7 @@
 import ./helpers/game { Game, backspace, down, left, right, screen_after, up }
 import ./helpers/screen_text { layer_rows, level_lines }
 import ./levels { Level }
-import ./view { replay_beat }
+import ./play { replay_beat }
 
 test "a terminal that's too small says so, and the game carries on when it's larger" {
   var game = Game()

@@ -1,12 +1,11 @@
-// What the screen shows, and what each key does.
+// What the screen shows. Nothing here changes the game.
 import extra/term_ui as ui
-import extra/tui { Frame, Key, Mods, Run, Style }
+import extra/tui { Frame, Run, Style }
 import ./app { App }
 import ./attempt { Attempt }
 import ./levels { Level, last_level, mole_may_cross }
 import ./notebook { most_stars }
 import ./picture { picture_columns, picture_rows }
-import ./split_keys
 import ./wall { Direction, Layer, opposite }
 
 // The layers' names stand between the two views.
@@ -20,7 +19,6 @@ const text_rows = 10
 // The hints line up under the pieces.
 const label_columns = 14
 
-pub const replay_beat = 450ms
 const save_retry_period = 1s
 
 const bold = Style { bold: true }
@@ -29,35 +27,25 @@ const good = Style { color: :green, bold: true }
 const gold = Style { color: :yellow }
 const warning = Style { color: :yellow, bold: true }
 
-data Control { key: Key, letter: Char, arrow: Str }
-
-table control(direction: Direction) -> Control {
-  :up    => Control { key: :up, letter: 'w', arrow: "↑" }
-  :down  => Control { key: :down, letter: 's', arrow: "↓" }
-  :left  => Control { key: :left, letter: 'a', arrow: "←" }
-  :right => Control { key: :right, letter: 'd', arrow: "→" }
+table arrow(direction: Direction) -> Str {
+  :up    => "↑"
+  :down  => "↓"
+  :left  => "←"
+  :right => "→"
 }
 
-// `columns` and `rows` are the terminal's size now. The one that `ui.with_size` gives is from the
-// last layout, so a key or a beat could get in before it has caught up.
-pub fn show(edit app: App, columns: Int, rows: Int) {
-  // Nothing in the game changes while the terminal is too small to show it.
-  claim if columns < 80 or rows < 12 + 2 * (old app).attempt.trench.muddled.depth { app == old app }
+fn needed_rows(app: App) -> Int { picture_rows(app.attempt.trench.muddled) + text_rows }
 
-  split_keys.ignore_late_parts()
-  if is_letter_pressed('q') { ui.quit() }
+// A view with squares cut off would be a different puzzle.
+pub fn fits(app: App, columns: Int, rows: Int) -> Bool {
+  columns >= screen_columns and rows >= needed_rows(app)
+}
 
-  // A view with squares cut off would be a different puzzle.
-  needed_rows = picture_rows(app.attempt.trench.muddled) + text_rows
-  if columns < screen_columns or rows < needed_rows {
-    return ui.text(
-      "Make the terminal at least {screen_columns} by {needed_rows}, or press q to quit."
-    )
-  }
+pub fn ask_for_room(app: App) {
+  ui.text("Make the terminal at least {screen_columns} by {needed_rows(app)}, or press q to quit.")
+}
 
-  if ui.is_pressed(:tab) { app.toggle_page() }
-  if app.is_page_open { handle_page_keys(edit app) } else { handle_trench_keys(edit app) }
-  if app.replayed is not none and ui.every("replay", replay_beat) { app.continue_replay() }
+pub fn draw(app: App) {
   ui.row(height: :fill, () => {
     ui.spacer()
     ui.column(width: :fixed(screen_columns), () => {
@@ -76,37 +64,6 @@ pub fn warn_not_saved() {
 
   // Each pass tries the save again, and this makes one when no key is pressed.
   _ = ui.every("save again", save_retry_period)
-}
-
-fn handle_page_keys(edit app: App) {
-  for level in 1..=last_level {
-    if ui.is_pressed(:char(Char('0' + u8(level)))) { app.go_to_level(level) }
-  }
-}
-
-fn handle_trench_keys(edit app: App) {
-  for direction in Direction.all {
-    keys = control(direction)
-    if ui.is_pressed(keys.key) or is_letter_pressed(keys.letter) { app.extend(direction) }
-  }
-
-  if is_backspace_pressed() or is_letter_pressed('u') { app.lift() }
-  if is_letter_pressed('c') { app.clear() }
-  if ui.is_pressed(:char(' ')) { app.toggle_replay() }
-  if is_letter_pressed('h') { app.give_hint() }
-  if ui.is_pressed(:enter) { app.advance() }
-  if is_letter_pressed('n') { app.replace_trench() }
-  if is_letter_pressed('z') { app.take_back() }
-}
-
-// Caps Lock makes no difference.
-fn is_letter_pressed(letter: Char, mods: Mods = :plain) -> Bool {
-  ui.is_pressed(:char(letter), mods) or ui.is_pressed(:char(letter.upper_ascii()), mods)
-}
-
-// Some terminals send Backspace as Ctrl-H.
-fn is_backspace_pressed() -> Bool {
-  ui.is_pressed(:backspace) or is_letter_pressed('h', mods: :ctrl)
 }
 
 fn top_line(app: App) {
@@ -202,9 +159,7 @@ fn paw_prints(app: App) {
   ui.label("Paw prints".pad_end(label_columns) + prints, style: Style { color: :cyan })
 }
 
-fn arrows(route: [Direction]) -> Text {
-  route.map(direction => "{control(direction).arrow} ").join("")
-}
+fn arrows(route: [Direction]) -> Text { route.map(direction => "{arrow(direction)} ").join("") }
 
 fn introduction(level: Level) -> Str {
   if mole_may_cross(level) {

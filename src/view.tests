@@ -1,6 +1,7 @@
 // What the trench's screen shows. The tests of each other feature are in a file of its name.
 import ./helpers/game { Game, left, screen_after, up }
 import ./helpers/screen_text { layer_rows, second_view }
+import ./play { replay_beat }
 
 // Counts each kind of find and the stones, as they're drawn in the second view.
 fn drawn_contents(screen: Str) -> List<Int> {

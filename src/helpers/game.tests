@@ -1,7 +1,7 @@
 // Plays the game's screen and keys with no terminal and no notebook file.
 import extra/term_ui as ui
 import ../app { App, app_at }
-import ../view
+import ../play
 import ./sketch { letters }
 
 pub const up = "\x1b[A"
@@ -30,7 +30,7 @@ pub fn Game.press(edit self, keys: Str) -> Text {
 pub fn Game.draw(edit self) -> Text {
   @session
     .render((edit provider) => with ui.View = edit provider {
-      view.show(edit @app, @columns, @rows)
+      play.run_pass(edit @app, @columns, @rows)
     })
     .text()
 }
