@@ -29,7 +29,9 @@ const random_seeds = 100_000
 // How long the program has to finish after a signal such as SIGTERM.
 const time_to_stop = 5s
 
-// The view runs in a task of its own, so it can reach the file only through a port. A port's
+const save_retry_period = 1s
+
+// The passes run in a task of their own, so they can reach the file only through a port. A port's
 // methods can't wait for the disk, so each save borrows the file.
 shared port Desk = Drawer { lend, put_back }
 
@@ -47,13 +49,21 @@ fn save(notebook: Notebook) -> Bool {
   is_saved
 }
 
+fn save_or_warn(notebook: Notebook) {
+  if save(notebook) { return }
+  view.warn_not_saved()
+
+  // Each pass tries the save again, and this makes one when no key is pressed.
+  _ = ui.every("save again", save_retry_period)
+}
+
 // Returns false if the next game won't find this notebook.
 fn finish(notebook: Notebook) -> Bool {
   file = Desk.lend() else return false
   file.finish(notebook)
 }
 
-// Takes over the terminal, runs the view until it ends, and then puts the terminal back.
+// Takes over the terminal, runs the game until it ends, and then puts the terminal back.
 fn run_on_screen(edit app: App) -> ui.Ending {
   (ending, received) = terminal.full_screen(time_to_stop, screen => with ScreenIo = screen.io() {
     ui.run(edit app, (edit draft, edit provider) => with ui.View = edit provider {
@@ -61,7 +71,7 @@ fn run_on_screen(edit app: App) -> ui.Ending {
       play.run_pass(edit draft, columns, rows)
 
       // Nothing is painted until this returns, so the screen is never ahead of the file.
-      if not save(draft.notebook) { view.warn_not_saved() }
+      save_or_warn(draft.notebook)
     })
   })
 

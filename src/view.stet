@@ -19,8 +19,6 @@ const text_rows = 10
 // The hints line up under the pieces.
 const label_columns = 14
 
-const save_retry_period = 1s
-
 const bold = Style { bold: true }
 const dim = Style { dim: true }
 const good = Style { color: :green, bold: true }
@@ -61,9 +59,6 @@ pub fn draw(app: App) {
 // Goes over whichever screen is showing, in a corner that the key help leaves free.
 pub fn warn_not_saved() {
   ui.overlay(:bottom_right, () => ui.label(" Not saved", style: warning))
-
-  // Each pass tries the save again, and this makes one when no key is pressed.
-  _ = ui.every("save again", save_retry_period)
 }
 
 fn top_line(app: App) {
