@@ -8,6 +8,9 @@ import extra/tui { Event }
 
 type Stage = between_keys | after_escape | in_sequence
 
+// `ui.with_state` keeps its state as bytes from one pass to the next. A Stage never reaches the
+// disk, but stet counts every type that's Bytes as saved, which is why saved/ has a record of this
+// one.
 Stage is Bytes
 
 // The small o is here so that Caps Lock makes no difference. '0' to '?' are the digits and their
@@ -37,11 +40,11 @@ fn Stage.follow(edit self, event: Event) -> Bool {
 // Call this in every pass, before anything else asks for a key.
 pub fn ignore_late_parts() {
   ui.with_state(
-    "split keys",
-    "",
-    Stage.between_keys,
-    try_decode<Stage>,
-    encode_to<Stage>,
-    (edit stage) => { ui.on_event(event => stage.follow(event)) },
+    kind: "split keys",
+    name: "",  // A name tells components of one kind apart, and there's only one of these.
+    initial: Stage.between_keys,
+    read: try_decode<Stage>,
+    write: encode_to<Stage>,
+    children: (edit stage) => { ui.on_event(event => stage.follow(event)) },
   )
 }
